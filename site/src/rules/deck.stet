@@ -1,0 +1,129 @@
+// The hats that the shop owns, and their round from the pile to the hand, a head and the wash.
+import random { Rng }
+import ./hats { Hat }
+
+pub const hand_size = 5
+
+pub type Slot = Int where 0 <= it < hand_size
+pub type Place = pile | hand(Slot) | aside | worn | wash(back_on: Int) | gone
+pub data Card { hat: Hat, place: Place }
+
+// A card is known by its position in `cards`, so one that leaves the deck stays there as `:gone`.
+pub type Deck { pub readonly cards: List<Card> = [] }
+  claim every card in @cards { card.hat.size > 0 or card.place is :gone }
+  // Each of the hand's five slots holds one card at most.
+  claim every i in 0..@cards.size {
+    every j in 0..@cards.size {
+      if @cards[i].place is :hand(_) and i != j { @cards[i].place != @cards[j].place }
+    }
+  }
+  claim every method { obeys_the_wash(old @cards, @cards) }
+
+// The game's central rule, as a comparison of the cards before and after any change.
+pub spec fn obeys_the_wash(before: [Card], after: [Card]) -> Bool {
+  before.size <= after.size and every id in 0..before.size { may_become(before[id], after[id]) }
+}
+
+spec fn may_become(before: Card, after: Card) -> Bool {
+  has_left_wash = before.place is :wash(_) and after.place is not :wash(_)
+
+  after.hat.size == before.hat.size - (if has_left_wash { 1 } else { 0 })
+    and after.hat.wool == before.hat.wool
+    and (before.place is not :worn or after.place is :worn | :wash(_))
+    and (before.place is not :gone or after.place is :gone)
+}
+
+pub fn Deck.new() -> Deck { Deck {} }
+
+pub fn Deck.id_in(self, slot: Slot) -> Size? {
+  @cards.find_where(card => card.place == :hand(slot))
+}
+
+pub fn Deck.hat_in(self, slot: Slot) -> Hat? { @cards[try @id_in(slot)].hat }
+
+pub fn Deck.hats_at(self, place: Place) -> List<Hat> {
+  @cards.filter(card => card.place == place).map(card => card.hat)
+}
+
+pub fn Deck.count_in_wash(self) -> Size { @cards.count(card => card.place is :wash(_)) }
+
+pub fn Deck.is_in_pile(self, id: Int) -> Bool {
+  0 <= id < @cards.size and @cards[id].place is :pile
+}
+
+pub fn Deck.add(edit self, hat: Hat) {
+  require hat.size > 0
+
+  @cards.push(Card { hat, place: :pile })
+}
+
+// Fills the hand's empty slots. Drawing at random comes to the same as shuffling the pile first.
+pub fn Deck.deal(edit self, edit rng: Rng) {
+  for slot in 0..hand_size {
+    if @id_in(slot) is none and @pick_from_pile(edit rng) is some(id) {
+      @cards[id].place = :hand(slot)
+    }
+  }
+}
+
+fn Deck.pick_from_pile(self, edit rng: Rng) -> Size? {
+  claim if result is some(id) { @is_in_pile(id) }
+
+  var ids = List<Size>()
+  for id, card in @cards {
+    if card.place is :pile { ids.push(id) }
+  }
+
+  if ids.is_empty() { none } else { ids[rng.below(ids.size)] }
+}
+
+pub fn Deck.wear(edit self, slot: Slot) {
+  if @id_in(slot) is some(id) { @cards[id].place = :worn }
+}
+
+pub fn Deck.set_aside(edit self, slot: Slot) {
+  if @id_in(slot) is some(id) { @cards[id].place = :aside }
+}
+
+// Washes a hat that nobody has worn, to shrink it on purpose.
+pub fn Deck.wash(edit self, id: Int, today: Int) {
+  require @is_in_pile(id)
+  claim @cards[id].place == :wash(today + @cards[id].hat.wool.nights)
+
+  @cards[id].place = :wash(today + @cards[id].hat.wool.nights)
+}
+
+pub fn Deck.unravel(edit self, id: Int) {
+  require @is_in_pile(id)
+
+  @cards[id].place = :gone
+}
+
+// At closing time, the worn hats go in the wash and the clean ones go back on the pile.
+pub fn Deck.tidy_up(edit self, today: Int) {
+  claim every id, card in old @cards {
+    if card.place is :worn { @cards[id].place == :wash(today + card.hat.wool.nights) }
+  }
+
+  for edit card in @cards {
+    match card.place {
+      :worn => card.place = :wash(today + card.hat.wool.nights)
+      :hand(_) | :aside => card.place = :pile
+      else => {}
+    }
+  }
+}
+
+// Takes out the hats that are due back. This is the only place where a size changes.
+pub fn Deck.fetch_washing(edit self, today: Int) {
+  claim every id, card in old @cards {
+    if card.place is :wash(back_on) { (@cards[id].place == card.place) == (today < back_on) }
+  }
+
+  for edit card in @cards {
+    if card.place is :wash(back_on) and back_on <= today {
+      card.hat.size -= 1
+      card.place = if card.hat.size == 0 { :gone } else { :pile }
+    }
+  }
+}
