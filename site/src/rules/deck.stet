@@ -3,6 +3,7 @@ import random { Rng }
 import ./hats { Hat }
 
 pub const hand_size = 5
+pub const slots: List<Slot> = [0, 1, 2, 3, 4]
 
 pub type Slot = Int where 0 <= it < hand_size
 pub type Place = pile | hand(Slot) | aside | worn | wash(back_on: Int) | gone
@@ -59,6 +60,10 @@ pub fn Deck.add(edit self, hat: Hat) {
 
 // Fills the hand's empty slots. Drawing at random comes to the same as shuffling the pile first.
 pub fn Deck.deal(edit self, edit rng: Rng) {
+  claim every id, card in old @cards {
+    @cards[id].hat == card.hat and (card.place is :pile or @cards[id].place == card.place)
+  }
+
   for slot in 0..hand_size {
     if @id_in(slot) is none and @pick_from_pile(edit rng) is some(id) {
       @cards[id].place = :hand(slot)

@@ -1,0 +1,25 @@
+// What a customer pays for a hat.
+import ./deck { Deck }
+import ./hats { Folk, Hat }
+
+pub data Fee { wool: Int, party: Int, tricks: Int }
+
+pub fn Fee.total(self) -> Int { @wool + @party + @tricks }
+
+// The fee for renting `hat` now. The deck's worn hats are those that were rented earlier today.
+pub fn fee_for(hat: Hat, party: Folk?, deck: Deck) -> Fee {
+  claim result.total() >= hat.wool.fee
+
+  earlier = deck.hats_at(:worn)
+  own_trick = match hat.style {
+    :beret => earlier.size
+    :wizard => deck.count_in_wash()
+    :bobble | :topper | :deerstalker => 0
+  }
+
+  Fee {
+    wool: hat.wool.fee,
+    party: if party?.size == hat.size { hat.wool.fee } else { 0 },
+    tricks: own_trick + earlier.count(other => other.style is :topper),
+  }
+}

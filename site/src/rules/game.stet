@@ -1,0 +1,180 @@
+// A season in play. It changes only through `Game.play`.
+import random { Rng }
+import ./deck { Deck, Slot, hand_size, obeys_the_wash }
+import ./fees { Fee, fee_for }
+import ./hats { Folk, Hat }
+import ./season { Day, DayNumber, Season, last_day }
+
+pub const opening_float = 10
+pub const rummage_price = 2
+pub const soap_price = 1
+
+pub type Phase = trading | evening | over
+
+pub type Move =
+  | rent(slot: Slot, customer: Int)
+  | rummage
+  | close
+  | buy(offer: Int)
+  | wash(id: Int)
+  | unravel(id: Int)
+  | open
+
+pub type Refusal = wrong_time | wrong_size | too_dear | not_there
+
+pub data Rental { hat: Hat, fee: Int }
+
+pub type Customer { pub readonly folk: Folk, pub readonly rental: Rental? = none }
+  // Nobody ever wears a hat that isn't their size.
+  claim if @rental is some(rental) { rental.hat.size == @folk.size }
+
+// One day's line in the ledger.
+pub data Entry { served: Int = 0, earned: Int = 0, spent: Int = 0 }
+
+pub type Game {
+  pub readonly season: Season,
+  pub readonly deck: Deck,
+  pub readonly day: DayNumber = 0,
+  pub readonly phase: Phase = :trading,
+  pub readonly queue: List<Customer> = [],
+  pub readonly bought: List<Int> = [],  // The positions of tonight's offers that have gone.
+  pub readonly till: Int = opening_float,
+  pub readonly entry: Entry = Entry {},
+  pub readonly past_entries: List<Entry> = [],
+  rng: Rng,
+}
+  // The shop is never in debt, and the ledger accounts for every coin.
+  claim @till >= 0
+  claim @till == opening_float + @past_entries.sum(profit) + profit(@entry)
+  claim @phase is not :evening or @day < last_day
+  claim every method { obeys_the_wash(old @deck.cards, @deck.cards) }
+
+spec fn profit(entry: Entry) -> Int { entry.earned - entry.spent }
+
+pub fn Game.new(season: Season) -> Game {
+  var deck = Deck()
+  for hat in season.stock { deck.add(hat) }
+  var game = Game { season, deck, rng: random.stream(season.number, 1) }
+  game.open_doors()
+  game
+}
+
+pub fn Game.today(self) -> read Day { @season.days[@day] }
+
+pub fn Game.ledger(self) -> List<Entry> { @past_entries + [@entry] }
+
+pub fn Game.fee(self, hat: Hat) -> Fee { fee_for(hat, @today().party, @deck) }
+
+// The first customer who's still waiting for a hat of this size.
+pub fn Game.taker(self, hat: Hat) -> Size? {
+  @queue.find_where(customer => customer.rental is none and customer.folk.size == hat.size)
+}
+
+fn Game.has_misfit_in(self, slot: Slot) -> Bool {
+  @deck.hat_in(slot) is some(hat) and @taker(hat) is none
+}
+
+pub fn Game.misfit_count(self) -> Int { deck.slots.count(slot => @has_misfit_in(slot)) }
+
+pub fn Game.rummage_cost(self) -> Int {
+  if @deck.hats_at(:worn).any(hat => hat.style is :deerstalker) { 0 } else { rummage_price }
+}
+
+pub fn Game.allows(self, move: Move) -> Bool {
+  var trial = copy self
+  trial.play(move) catch _ { return false }
+  true
+}
+
+pub fn Game.play(edit self, move: Move) {
+  claim if fails { identical(self, old self) }
+
+  match (@phase, move) {
+    (:trading, :rent(slot, customer)) => @rent(slot, customer)
+    (:trading, :rummage) => @rummage()
+    (:trading, :close) => @close()
+    (:evening, :buy(offer)) => @buy(offer)
+    (:evening, :wash(id)) => @wash(id)
+    (:evening, :unravel(id)) => @unravel(id)
+    (:evening, :open) => @start_next_day()
+    else => fail Refusal.wrong_time
+  }
+}
+
+fn Game.rent(edit self, slot: Slot, position: Int) {
+  // A waiting customer takes any hat of their size, and no other.
+  claim succeeds
+    == (old @deck.hat_in(slot) is some(offered)
+      and old @queue.get(position) is some(asked)
+      and asked.rental is none
+      and asked.folk.size == offered.size)
+
+  hat = @deck.hat_in(slot) else fail Refusal.not_there
+  customer = @queue.get(position) else fail Refusal.not_there
+  if customer.rental is not none { fail Refusal.not_there }
+  if customer.folk.size != hat.size { fail Refusal.wrong_size }
+
+  fee = @fee(hat).total()
+  @queue[position] = Customer { folk: customer.folk, rental: Rental { hat, fee } }
+  @till += fee
+  @entry.earned += fee
+  @entry.served += 1
+  @deck.wear(slot)
+  @deck.deal(edit @rng)
+}
+
+// Swaps the hats that fit nobody for others from the pile, as far as the pile goes.
+fn Game.rummage(edit self) {
+  if @misfit_count() == 0 or @deck.hats_at(:pile).is_empty() { fail Refusal.not_there }
+  @pay(@rummage_cost())
+  for slot in 0..hand_size {
+    if @has_misfit_in(slot) and not @deck.hats_at(:pile).is_empty() {
+      @deck.set_aside(slot)
+      @deck.deal(edit @rng)
+    }
+  }
+}
+
+fn Game.close(edit self) {
+  @deck.tidy_up(@day)
+  @phase = if @day == last_day { :over } else { :evening }
+}
+
+fn Game.buy(edit self, offer: Int) {
+  hat = @today().offers.get(offer) else fail Refusal.not_there
+  if @bought.has(offer) { fail Refusal.not_there }
+  @pay(hat.price())
+  @bought.push(offer)
+  @deck.add(hat)
+}
+
+fn Game.wash(edit self, id: Int) {
+  if not @deck.is_in_pile(id) { fail Refusal.not_there }
+  @pay(soap_price)
+  @deck.wash(id, @day)
+}
+
+fn Game.unravel(edit self, id: Int) {
+  if not @deck.is_in_pile(id) { fail Refusal.not_there }
+  @deck.unravel(id)
+}
+
+fn Game.pay(edit self, price: Int) {
+  if price > @till { fail Refusal.too_dear }
+  @till -= price
+  @entry.spent += price
+}
+
+fn Game.start_next_day(edit self) {
+  @past_entries.push(replace(edit @entry, Entry {}))
+  @phase = :trading
+  @day += 1
+  @bought.clear()
+  @deck.fetch_washing(@day)
+  @open_doors()
+}
+
+fn Game.open_doors(edit self) {
+  @queue = @today().visitors.map(folk => Customer { folk })
+  @deck.deal(edit @rng)
+}

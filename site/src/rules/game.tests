@@ -1,0 +1,93 @@
+import ./samples { game_with, rent_out }
+
+const fox_hat = Hat { size: 4, wool: :merino }
+const doll_hat = Hat { size: 2, wool: :lambswool }
+
+test "a customer takes only their own size, and only one hat" {
+  var game = game_with([fox_hat, fox_hat], [Day { visitors: [:human, :fox, :gnome] }])
+  expect game.play(:rent(0, 0)) fails Refusal.wrong_size
+  expect game.play(:rent(0, 2)) fails Refusal.wrong_size
+  game.play(:rent(0, 1))
+  expect game.play(:rent(1, 1)) fails Refusal.not_there
+  expect game.till == 15 and game.deck.hats_at(:worn) == [fox_hat]
+}
+
+test "a rented hat's slot is filled from the pile" {
+  var game = game_with(List.filled(6, fox_hat), [Day { visitors: [:fox, :fox] }])
+  game.play(:rent(2, 0))
+  expect game.deck.hat_in(2) == fox_hat
+  game.play(:rent(2, 1))
+  expect game.deck.hat_in(2) is none
+}
+
+test "tricks add up, and a party doubles only the wool's fee" {
+  topper = Hat { size: 7, wool: :lambswool, style: :topper }
+  beret = Hat { size: 4, wool: :cashmere, style: :beret }
+  var game =
+    game_with([topper, beret, doll_hat], [Day { visitors: [:giant, :fox, :doll], party: :fox }])
+
+  expect rent_out(edit game, topper) == 3
+  expect rent_out(edit game, doll_hat) == 3 + 1
+  expect rent_out(edit game, beret) == 8 + 8 + 2 + 1
+}
+
+test "a wizard hat counts what's in the wash, and not what's worn" {
+  wizard = Hat { size: 5, wool: :lambswool, style: :wizard }
+  var game = game_with(
+    [wizard, fox_hat, fox_hat, doll_hat],
+    [Day { visitors: [] }, Day { visitors: [:human, :doll] }],
+  )
+
+  for move in [Move.close, :wash(1), :wash(2), :open] { game.play(move) }
+  expect game.till == 8
+  expect rent_out(edit game, doll_hat) == 3
+  expect rent_out(edit game, wizard) == 3 + 2
+}
+
+test "a rummage swaps only as many misfits as the pile can replace" {
+  var game = game_with(List.filled(7, doll_hat), [Day { visitors: [:giant] }])
+  game.play(:rummage)
+  expect game.till == 8 and game.deck.hats_at(:aside).size == 2 and game.misfit_count() == 5
+  expect game.play(:rummage) fails Refusal.not_there
+}
+
+test "a deerstalker makes rummaging free until closing time" {
+  deerstalker = Hat { size: 4, wool: :merino, style: :deerstalker }
+  var game = game_with(List.filled(8, deerstalker), [Day { visitors: [:fox] }])
+  expect game.play(:rummage) fails Refusal.not_there
+  for move in [Move.rent(0, 0), :rummage, :close, :open] { game.play(move) }
+  expect game.till == 15 and game.rummage_cost() == 2
+}
+
+test "an offer is sold once, in the evening, to someone who can pay" {
+  offers: List<Hat> = [doll_hat, Hat { size: 7, wool: :cashmere }, fox_hat]
+  var game = game_with([], [Day { visitors: [], offers }])
+  expect game.play(:buy(0)) fails Refusal.wrong_time
+  game.play(:close)
+  game.play(:buy(0))
+  expect game.play(:buy(0)) fails Refusal.not_there
+  expect game.play(:buy(1)) fails Refusal.too_dear
+  game.play(:buy(2))
+  expect game.till == 0 and game.deck.hats_at(:pile) == [doll_hat, fox_hat]
+  expect game.play(:wash(0)) fails Refusal.too_dear
+}
+
+test "a hat in the wash can't be washed again or unraveled" {
+  var game = game_with([fox_hat, doll_hat], [])
+  for move in [Move.close, :wash(0), :unravel(1)] { game.play(move) }
+  expect game.play(
+    each(Move.wash(0), :unravel(0), :wash(1), :wash(2), :wash(-1))
+  ) fails Refusal.not_there
+}
+
+test "the season ends when the fifteenth day closes" {
+  var game = game_with([], [])
+  for _ in 0..14 {
+    game.play(:close)
+    game.play(:open)
+  }
+
+  game.play(:close)
+  expect game.phase is :over and game.ledger().size == 15
+  expect game.play(:open) fails Refusal.wrong_time
+}

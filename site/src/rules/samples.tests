@@ -1,0 +1,21 @@
+// Small seasons, written by hand, for the tests of the rules.
+import ./deck { slots }
+import ./game { Game }
+import ./hats { Hat }
+import ./season { Day, Season, season_days }
+
+// A game in which nobody comes after the days that are given.
+pub fn game_with(stock: [Hat], first_days: [Day]) -> Game {
+  var days = List<Day>()
+  days.extend(first_days)
+  days.grow_by(season_days - days.size, Day { visitors: [] })
+  Game(Season { number: 1, stock, days })
+}
+
+// Rents out a hat from the hand, and returns what it added to the till.
+pub fn rent_out(edit game: Game, hat: Hat) -> Int {
+  before = game.till
+  slot = slots.first_where(it => game.deck.hat_in(it) == hat) else panic("it isn't in the hand")
+  game.play(:rent(slot, game.taker(hat) else panic("nobody wants it")))
+  game.till - before
+}
