@@ -1,0 +1,82 @@
+// The evening's advice. The shop's own hats are matched with the forecast first, and each offer is
+// then judged by the visitors who are left.
+import ./deck { Card }
+import ./game { Game }
+import ./hats { Hat }
+import ./route { Stop, best_route, can_follow, worth }
+import ./season { Day, forecast_days, last_day }
+
+pub data Advice { hat: Hat, route: List<Stop> }
+
+pub fn Advice.profit(self) -> Int { worth(@route) - @hat.price() }
+
+pub data Outlook {
+  routes: List<List<Stop>>,  // A route for each card of the deck.
+  unmet: List<Day>,          // The forecast, without the visitors that those routes serve.
+  offers: List<Advice>,
+}
+
+pub fn outlook_for(game: Game) -> Outlook {
+  require game.phase is :evening
+  claim result.offers.map(advice => advice.hat) == game.today().offers
+  claim is_part_of(result.unmet, game.season.days)
+  claim every advice in result.offers {
+    can_follow(advice.route, advice.hat.size, advice.hat.wool, game.day, result.unmet)
+  }
+
+  var unmet = forecast(game)
+  routes = route_cards(game.deck.cards, game.day, edit unmet)
+  offers = game.today().offers.map(hat => advise(hat, game.day, unmet))
+  Outlook { routes, unmet, offers }
+}
+
+// Nobody is made up: each visitor and party in `part` is really there on that day.
+spec fn is_part_of(part: [Day], whole: [Day]) -> Bool {
+  part.size <= whole.size and every day in 0..part.size {
+    part[day].party == whole[day].party and every folk: hats.Folk {
+      if part[day].visitors.has(folk) { whole[day].visitors.has(folk) }
+    }
+  }
+}
+
+// The season up to the end of the forecast, without the visitors who have been and gone.
+fn forecast(game: Game) -> List<Day> {
+  known_days = min(game.day + forecast_days, last_day) + 1
+  List.filled_by(known_days, number => {
+    day = game.season.days[number]
+    Day { visitors: if number > game.day { day.visitors } else { [] }, party: day.party }
+  })
+}
+
+// The dearest wools choose first, and then the smallest hats, which have the fewest chances.
+fn route_cards(cards: [Card], today: Size, edit unmet: List<Day>) -> List<List<Stop>> {
+  claim is_part_of(unmet, old unmet)
+
+  ids = List.filled_by(cards.size, id => id)
+  var routes = List.filled(cards.size, List<Stop>())
+  for id in ids.sorted_by(it => (-cards[it].hat.wool.fee, cards[it].hat.size)) {
+    routes[id] = route_of(cards[id], today, unmet)
+    for stop in routes[id] { cross_off(stop, edit unmet) }
+  }
+
+  routes
+}
+
+fn route_of(card: Card, today: Size, days: [Day]) -> List<Stop> {
+  match card.place {
+    :gone => []
+    :wash(back_on) => best_route(card.hat.size - 1, card.hat.wool, back_on, days)
+    else => best_route(card.hat.size, card.hat.wool, today, days)
+  }
+}
+
+fn cross_off(stop: Stop, edit unmet: List<Day>) {
+  claim is_part_of(unmet, old unmet)
+
+  position = unmet[stop.day].visitors.find_where(folk => folk.size == stop.size) else return
+  unmet[stop.day].visitors.remove(position)
+}
+
+fn advise(hat: Hat, today: Size, unmet: [Day]) -> Advice {
+  Advice { hat, route: best_route(hat.size, hat.wool, today, unmet) }
+}

@@ -1,0 +1,74 @@
+import ./samples { game_with, rent_out }
+import ./season { Season, SeasonNumber }
+
+const giant_hat = Hat { size: 7, wool: :merino }
+
+fn first_evening(stock: [Hat], days: [Day]) -> Game {
+  var game = game_with(stock, days)
+  game.play(:close)
+  game
+}
+
+test "an offer is judged by the visitors that the shop's own hats will miss" {
+  days: List<Day> = [
+    Day { visitors: [:giant], offers: [giant_hat] },
+    Day { visitors: [:giant] },
+    Day { visitors: [:giant] },
+    Day { visitors: [:troll] },
+  ]
+
+  expect outlook_for(first_evening([], days)).offers[0].profit() == 5 + 5 - 11
+  expect outlook_for(first_evening([giant_hat], days)).offers[0].route
+    == [Stop { day: 2, size: 7, gain: 5 }]
+}
+
+test "a hat in the wash is counted at the size, and from the day, that it comes back" {
+  both = Day { visitors: [:giant, :troll] }
+  var game = first_evening([giant_hat], [both, both, both])
+  game.play(:wash(0))
+  outlook = outlook_for(game)
+  expect outlook.routes == [[Stop { day: 2, size: 6, gain: 5 }]]
+  expect outlook.unmet.map(day => day.visitors)
+    == [[], [:giant, :troll], [:giant], [], [], [], [], []]
+}
+
+test "the advice knows no more than the forecast shows" {
+  (arrival, stops) = each((7, 1), (8, 0))
+  var days = List.filled(arrival, Day { visitors: [], offers: [giant_hat] })
+  days.push(Day { visitors: [:giant] })
+  expect outlook_for(first_evening([], days)).offers[0].route.size == stops
+}
+
+test "following the advice in a real game makes the promised profit, plus any tricks" (
+  number: SeasonNumber,
+) {
+  // The mice on the first day pay for any offer.
+  mouse_hat = Hat { size: 1, wool: :cashmere }
+  var days = Season(number).days
+  days[0].visitors = [:mouse, :mouse, :mouse]
+  var game = game_with(List.filled(3, mouse_hat), days)
+  for _ in 0..3 { _ = rent_out(edit game, mouse_hat) }
+  game.play(:close)
+
+  offer = number % 4
+  advice = outlook_for(game).offers[offer]
+  promised = game.till + advice.profit()
+  var tricks = 0
+  game.play(:buy(offer))
+  for stop in advice.route {
+    while game.day < stop.day {
+      game.play(if game.phase is :trading { :close } else { :open })
+    }
+
+    if stop.is_rental() {
+      shrunk = Hat { ..advice.hat, size: stop.size }
+      tricks += game.fee(shrunk).tricks
+      _ = rent_out(edit game, shrunk)
+    }
+
+    if game.phase is :trading { game.play(:close) }
+    if not stop.is_rental() { game.play(:wash(3)) }
+  }
+
+  expect game.till == promised + tricks
+}
