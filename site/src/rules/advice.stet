@@ -30,6 +30,18 @@ pub fn outlook_for(game: Game) -> Outlook {
   Outlook { routes, unmet, offers }
 }
 
+// The most profitable offer that the shop can buy, if any of them makes a profit.
+pub fn Outlook.best_buy(self, game: Game) -> Size? {
+  var best: Size? = none, best_profit = 0
+  for offer, advice in @offers {
+    if advice.profit() > best_profit and game.allows(:buy(offer)) {
+      (best, best_profit) = (offer, advice.profit())
+    }
+  }
+
+  best
+}
+
 // Nobody is made up: each visitor and party in `part` is really there on that day.
 spec fn is_part_of(part: [Day], whole: [Day]) -> Bool {
   part.size <= whole.size and every day in 0..part.size {

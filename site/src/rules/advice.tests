@@ -17,7 +17,7 @@ test "an offer is judged by the visitors that the shop's own hats will miss" {
     Day { visitors: [:troll] },
   ]
 
-  expect outlook_for(first_evening([], days)).offers[0].profit() == 5 + 5 - 11
+  expect outlook_for(first_evening([], days)).offers[0].profit() == 5 + 5 - 9
   expect outlook_for(first_evening([giant_hat], days)).offers[0].route
     == [Stop { day: 2, size: 7, gain: 5 }]
 }

@@ -1,5 +1,6 @@
 import ./samples { game_with, rent_out }
 
+const troll_hat = Hat { size: 6, wool: :merino }
 const fox_hat = Hat { size: 4, wool: :merino }
 const doll_hat = Hat { size: 2, wool: :lambswool }
 
@@ -60,7 +61,7 @@ test "a deerstalker makes rummaging free until closing time" {
 }
 
 test "an offer is sold once, in the evening, to someone who can pay" {
-  offers: List<Hat> = [doll_hat, Hat { size: 7, wool: :cashmere }, fox_hat]
+  offers: List<Hat> = [doll_hat, Hat { size: 7, wool: :cashmere }, troll_hat]
   var game = game_with([], [Day { visitors: [], offers }])
   expect game.play(:buy(0)) fails Refusal.wrong_time
   game.play(:close)
@@ -68,7 +69,7 @@ test "an offer is sold once, in the evening, to someone who can pay" {
   expect game.play(:buy(0)) fails Refusal.not_there
   expect game.play(:buy(1)) fails Refusal.too_dear
   game.play(:buy(2))
-  expect game.till == 0 and game.deck.hats_at(:pile) == [doll_hat, fox_hat]
+  expect game.till == 0 and game.deck.hats_at(:pile) == [doll_hat, troll_hat]
   expect game.play(:wash(0)) fails Refusal.too_dear
 }
 

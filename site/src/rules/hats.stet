@@ -32,9 +32,9 @@ pub table Wool | label: Str  | nights: Int | fee: Int {
 // `markup` is what the style adds to a hat's price.
 pub table Style | label: Str    | markup: Int | trick: Str {
   bobble        | "bobble hat"  | 0           | "No tricks. Just warm."
-  beret         | "beret"       | 3           | "+1 for each hat rented before it today."
-  topper        | "top hat"     | 3           | "+1 on each hat rented after it today."
-  wizard        | "wizard hat"  | 4           | "+1 for each hat in the wash."
+  beret         | "beret"       | 2           | "+1 for each hat rented before it today."
+  topper        | "top hat"     | 2           | "+1 on each hat rented after it today."
+  wizard        | "wizard hat"  | 3           | "+1 for each hat in the wash."
   deerstalker   | "deerstalker" | 1           | "Once it's rented, rummaging is free all day."
 }
 
@@ -48,8 +48,8 @@ pub fn Hat.description(self) -> Text { "size {@size} {@wool.name} {@style.label}
 pub fn Hat.price(self) -> Int {
   claim result > 0
 
-  @wool.fee * (@size + 2) / 4 + @style.markup
+  @wool.fee * (@size + 2) / 5 + @style.markup
 }
 
-expect Hat { size: 7, wool: :lambswool }.price() == 6
-expect Hat { size: 4, wool: :cashmere, style: :wizard }.price() == 16
+expect Hat { size: 7, wool: :lambswool }.price() == 5
+expect Hat { size: 4, wool: :cashmere, style: :wizard }.price() == 12
