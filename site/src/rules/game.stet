@@ -1,4 +1,5 @@
 // A season in play. It changes only through `Game.play`.
+import json { Json }
 import random { Rng }
 import ./deck { Deck, Slot, hand_size, obeys_the_wash }
 import ./fees { Fee, fee_for }
@@ -19,6 +20,8 @@ pub type Move =
   | wash(id: Int)
   | unravel(id: Int)
   | open
+
+pub Move is Json
 
 pub type Refusal = wrong_time | wrong_size | too_dear | not_there
 

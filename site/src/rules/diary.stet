@@ -1,0 +1,40 @@
+// What's saved of a game: its season's number and its moves. The game is rebuilt by playing those
+// again, so even a save that was edited by hand can't break a rule.
+import json { Json }
+import ./game { Game, Move }
+import ./season { Season, SeasonNumber }
+
+pub data Diary { season: SeasonNumber = 1, moves: List<Move> = [], best_takings: Int? = none }
+pub Diary is Json
+
+pub fn Diary.game(self) -> Game { @replay().0 }
+
+// Returns the game and the number of moves that it allowed. It stops at one that's refused.
+fn Diary.replay(self) -> (Game, Size) {
+  var game = Game(Season(@season))
+  for played, move in @moves {
+    game.play(move) catch _ { return (game, played) }
+  }
+
+  (game, @moves.size)
+}
+
+pub fn Diary.play(edit self, move: Move) {
+  var (game, played) = @replay()
+  game.play(move)
+  @moves.truncate(played)
+  @moves.push(move)
+  if game.phase is :over { @best_takings = max(game.till, @best_takings else 0) }
+}
+
+// Only the evening's choices can be taken back, since the others reveal cards or visitors.
+pub fn Diary.can_undo(self) -> Bool { @moves.last() is some(:buy(_) | :wash(_) | :unravel(_)) }
+
+pub fn Diary.undo(edit self) {
+  if @can_undo() { @moves.pop() }
+}
+
+pub fn Diary.start_season(edit self, number: SeasonNumber) {
+  @season = number
+  @moves.clear()
+}

@@ -1,0 +1,31 @@
+test "Undo takes back the evening's choices, and stops at closing time" {
+  var diary = Diary {}
+  diary.play(:close)
+  at_closing = diary.game()
+  for move in [Move.buy(2), :wash(0), :unravel(1)] { diary.play(move) }
+  for _ in 0..5 { diary.undo() }
+  expect diary.game().deck == at_closing.deck and diary.game().till == 10
+  expect diary.game().phase is :evening
+}
+
+test "a save with an impossible move goes on from just before it" {
+  var diary = Diary { moves: [:close, :buy(99), :open] }
+  expect diary.game().phase is :evening
+  diary.play(:wash(0))
+  expect diary.moves == [:close, :wash(0)]
+}
+
+test "the best takings are kept from season to season" {
+  (earlier, best) = each((4, 10), (50, 50))
+  var diary = Diary { best_takings: earlier }
+  for turn in 0..29 {
+    diary.play(if turn % 2 == 0 { :close } else { :open })
+  }
+
+  diary.start_season(2)
+  expect diary == Diary { season: 2, best_takings: best }
+}
+
+test "any diary can be saved, read and played" (diary: Diary) {
+  expect json.decode<Diary>(json.encode(diary)).game().deck == diary.game().deck
+}
