@@ -1,0 +1,76 @@
+// The hand of five, and what can be done with it while the shop is open.
+import ../rules/deck { Slot, slots }
+import ../rules/game { Game }
+import ../rules/season { last_day }
+import ../session
+import ./hat_card { HatCard }
+import ./tokens { Coins }
+
+pub view Hand(shop: Game) {
+  <section class="counter" aria-label="Your hand">
+    <ul class="hand">
+      for slot in slots {
+        <li>
+          if shop.deck.id_in(slot) is some(id) { <HandCard shop={shop} slot={slot} id={id}/> }
+        </li>
+      }
+    </ul>
+    <Controls shop={shop}/>
+  </section>
+}
+
+view HandCard(shop: Game, slot: Slot, id: Int) {
+  hat = shop.deck.hat_in(slot) else return
+  taker = shop.taker(hat)
+
+  <button
+    class="plain hand-card"
+    class.fits={taker is not none}
+    aria-label="Card {slot + 1}: {hat.description()}"
+    on.click={if taker is some(customer) { session.play(:rent(slot, customer)) }}
+  >
+    <span class="dealt" key={id}><HatCard hat={hat}/></span>
+    <span class="offer">
+      if taker is none {
+        "Fits nobody"
+      } else {
+        "Rent for " <Coins amount={shop.fee(hat).total()}/>
+      }
+    </span>
+  </button>
+}
+
+view Controls(shop: Game) {
+  <div class="controls">
+    <p class="hint">{hint(shop)}</p>
+    <button
+      aria-label="Rummage"
+      disabled={not shop.allows(:rummage)}
+      on.click={session.play(:rummage)}
+    >
+      "Rummage " <Coins amount={shop.rummage_cost()}/>
+    </button>
+    <button class.primary={not can_rent(shop)} on.click={session.play(:close)}>
+      if shop.day == last_day { "End the season" } else { "Close and wash up" }
+    </button>
+  </div>
+}
+
+fn can_rent(shop: Game) -> Bool {
+  slots.any(slot => shop.deck.hat_in(slot) is some(hat) and shop.taker(hat) is not none)
+}
+
+fn hint(shop: Game) -> Text {
+  pile = shop.deck.hats_at(:pile)
+  fitting = pile.count(hat => shop.taker(hat) is not none)
+  if shop.queue.all(customer => customer.rental is not none) { return "Every head has a hat!" }
+  if can_rent(shop) {
+    return "Pick a hat to rent it out. There are {pile.size} more in the pile."
+  }
+
+  if fitting == 0 {
+    return "None of your clean hats is left to draw for these customers."
+  }
+
+  "{fitting} of the {pile.size} in the pile would fit. A rummage swaps your hand for new draws."
+}
