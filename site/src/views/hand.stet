@@ -3,6 +3,7 @@ import ../rules/deck { Slot, slots }
 import ../rules/game { Game }
 import ../rules/season { last_day }
 import ../session
+import ./clicks { is_single }
 import ./hat_card { HatCard }
 import ./tokens { Coins }
 
@@ -27,7 +28,7 @@ view HandCard(shop: Game, slot: Slot, id: Int) {
     class="plain hand-card"
     class.fits={taker is not none}
     aria-label="Card {slot + 1}: {hat.description()}"
-    on.click={if taker is some(customer) { session.play(:rent(slot, customer)) }}
+    on.click={if is_single(event) { session.offer(slot) }}
   >
     <span class="dealt" key={id}><HatCard hat={hat}/></span>
     <span class="offer">
@@ -46,11 +47,14 @@ view Controls(shop: Game) {
     <button
       aria-label="Rummage"
       disabled={not shop.allows(:rummage)}
-      on.click={session.play(:rummage)}
+      on.click={if is_single(event) { session.play(:rummage) }}
     >
       "Rummage " <Coins amount={shop.rummage_cost()}/>
     </button>
-    <button class.primary={not can_rent(shop)} on.click={session.play(:close)}>
+    <button
+      class.primary={not can_rent(shop)}
+      on.click={if is_single(event) { session.play(:close) }}
+    >
       if shop.day == last_day { "End the season" } else { "Close and wash up" }
     </button>
   </div>
