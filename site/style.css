@@ -34,6 +34,21 @@
 .board :is(ul, ol) { margin: 0; padding: 0; list-style: none; }
 .board :is(p, li, h2) { margin: 0; }
 
+.panel {
+  display: grid;
+  grid-template-columns: minmax(0, 1fr);
+  gap: 8px;
+  padding: 16px 18px;
+  border-radius: 16px;
+  background: var(--paper);
+  box-shadow: 0 4px 14px #0005;
+  outline: 2px dashed var(--thread);
+  outline-offset: -7px;
+}
+
+.panel h2 { font-size: 1.15rem; font-weight: 700; }
+.note { color: var(--faded-ink); font-size: 0.82rem; line-height: 1.35; }
+
 button.primary { border-color: #b9851a; background: var(--gold); color: var(--ink); font-weight: 700; }
 button.primary:hover { background: #ffcd57; }
 

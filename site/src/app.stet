@@ -1,15 +1,26 @@
+// The Shrinking Deck. The game is in rules/, its state is in session.stet, and the rest draws it.
 import ./art/hat_art { Stitches }
 import ./session
 import ./views/hand { Hand }
 import ./views/shop_floor { ShopFloor }
+import ./views/stall { Stall }
+import ./views/top_bar { TopBar }
 
 view Page() {
   shop = session.current
 
   <div class="light felt phase-{shop.phase.name}">
     <Stitches/>
+    <TopBar shop={shop}/>
     <main class="board">
-      <div class="play-area"><ShopFloor shop={shop}/><Hand shop={shop}/></div>
+      <div class="play-area">
+        if session.outlook is some(outlook) {
+          <Stall shop={shop} outlook={outlook}/>
+        } else {
+          <ShopFloor shop={shop}/>
+          <Hand shop={shop}/>
+        }
+      </div>
     </main>
   </div>
 }

@@ -1,5 +1,5 @@
 // Season 1 opens with a giant, a gnome, a doll and a mouse, and a hand of sizes 5, 2, 1, 7 and 4.
-import test_tabs { css, open_tab, wait }
+import test_tabs { BrowserTab, css, open_tab, wait }
 
 with test_tabs
 
@@ -27,4 +27,44 @@ test "a hat of the wrong size is tried on and handed back" {
   wait(3s)
   expect tab.count(css(".queue .hat")) == 0 and tab.count(css(".complaint")) == 0
   expect tab.is_visible("Card 5: size 4 lambswool bobble hat")
+}
+
+// Serves all four for 3 + 5 + 8, and then 3 + 3 for the beret, which leaves 32 in the till.
+fn first_evening() -> BrowserTab {
+  tab = open_tab("/")
+  tab.click("Card 4: size 7 lambswool bobble hat")
+  tab.click("Card 2: size 2 merino bobble hat")
+  tab.click("Card 3: size 1 cashmere bobble hat")
+  tab.click("Card 4: size 3 lambswool beret")
+  tab.click("Close and wash up")
+  tab
+}
+
+fn till(tab: BrowserTab) -> Text { tab.texts(css(".till .coins")).join("") }
+
+test "closing reports the day, and opening starts the next" {
+  tab = first_evening()
+  expect tab.is_visible("Monday evening") and till(tab) == "32"
+  expect tab.texts(css(".day-report")) == ["You served 4 of 4 today, and took 22."]
+  tab.click("Open the shop")
+  expect tab.is_visible("Tuesday") and tab.is_visible("Day 2 of 15 · season 1")
+}
+
+test "a purchase is paid for, outlasts a reload, and can be undone" {
+  tab = first_evening()
+  expect tab.is_disabled("Undo")
+  tab.click("Buy the size 7 cashmere top hat for 16")
+  tab.click("Buy the size 5 cashmere bobble hat for 11")
+  tab.reload()
+  expect till(tab) == "5" and tab.count(css(".stamp")) == 2
+  expect tab.is_disabled("Buy the size 4 merino bobble hat for 6")
+  expect not tab.is_disabled("Buy the size 3 lambswool top hat for 5")
+  tab.click("Undo")
+  expect till(tab) == "16" and tab.count(css(".stamp")) == 1
+}
+
+test "a double click doesn't also rent out the card that's drawn" {
+  tab = open_tab("/")
+  tab.double_click("Card 4: size 7 lambswool bobble hat")
+  expect till(tab) == "13"
 }

@@ -1,5 +1,6 @@
 // The game that's being played, which is saved in the browser after every move.
 import storage
+import ./rules/advice { Outlook, outlook_for }
 import ./rules/deck { Slot }
 import ./rules/diary { Diary }
 import ./rules/fitting { Fitting, try_on }
@@ -8,6 +9,8 @@ import ./rules/game { Move }
 live saved = storage.slot("shrinking-deck", Diary {})
 
 pub live current = @saved.value.game()
+pub live can_undo = @saved.value.can_undo()
+pub live outlook: Outlook? = if @current.phase is :evening { outlook_for(@current) } else { none }
 
 // The hat that a customer is trying on, and is about to hand back.
 pub var misfit: Fitting? = none
@@ -18,6 +21,8 @@ pub fn play(move: Move) {
   @misfit = none
   @saved.change(it => it.play(move)) catch _ { return }
 }
+
+pub fn undo() { @saved.change(it => it.undo()) }
 
 // Rents out a hat from the hand, or else shows why nobody will take it.
 pub fn offer(slot: Slot) {

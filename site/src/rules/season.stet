@@ -74,13 +74,10 @@ pub fn week_of(day: DayNumber) -> Int { day / days_a_week + 1 }
 
 pub fn weekday(day: DayNumber) -> Str { weekdays[day % days_a_week] }
 
-// Names a later day as someone would say it today.
+// The forecast is longer than the shop's week, so a weekday alone could mean two of its days.
+pub fn short_date(day: DayNumber) -> Text { "{weekday(day).first_bytes(3)} {day + 1}" }
+
 pub fn day_name(day: Int, today: DayNumber) -> Text {
   date = DayNumber.of(day) else return "after the season"
-  if date == today + 1 { return "tomorrow" }
-  match week_of(date) - week_of(today) {
-    0 => "on {weekday(date)}"
-    1 => "next {weekday(date)}"
-    else => "on {weekday(date)} of week {week_of(date)}"
-  }
+  if date == today + 1 { "tomorrow" } else { "on {short_date(date)}" }
 }

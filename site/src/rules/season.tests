@@ -16,7 +16,7 @@ test "every season has five different parties, and a queue that fits the shop" (
 }
 
 expect day_name(2, 1) == "tomorrow"
-expect day_name(4, 1) == "on Friday"
-expect day_name(6, 1) == "next Tuesday"
-expect day_name(10, 4) == "on Monday of week 3"
+expect day_name(4, 1) == "on Fri 5"
+expect day_name(6, 1) == "on Tue 7"
+expect day_name(10, 4) == "on Mon 11"
 expect day_name(15, 14) == "after the season"

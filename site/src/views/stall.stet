@@ -1,0 +1,92 @@
+// The knitter's stall, where each evening's hats are sold, each with its advice.
+import icons { Icon }
+import ../rules/advice { Advice, Outlook }
+import ../rules/game { Game }
+import ../rules/hats { Folk }
+import ../rules/route { Stop }
+import ../rules/season { short_date }
+import ../session
+import ./clicks { is_single }
+import ./hat_card { HatCard }
+import ./tokens { Coins, SizeTag, signed }
+
+pub view Stall(shop: Game, outlook: Outlook) {
+  live best_buy = outlook.best_buy(shop)
+
+  <section class="panel stall" aria-labelledby="stall-title">
+    <header>
+      <div>
+        <h2 id="stall-title">"The knitter's stall"</h2>
+        <p class="note day-report">
+          "You served {shop.entry.served} of {shop.queue.size} today, and took "
+          <Coins amount={shop.entry.earned}/>
+          "."
+        </p>
+      </div>
+      <button disabled={not session.can_undo} on.click={session.undo()}>
+        <Icon name={icons.undo_2}/>"Undo"
+      </button>
+      <button class="primary" on.click={if is_single(event) { session.play(:open) }}>
+        <Icon name={icons.sunrise}/>"Open the shop"
+      </button>
+    </header>
+    <ul class="offers">
+      for offer, advice in outlook.offers key offer {
+        <Offer shop={shop} offer={offer} advice={advice} is_best={@best_buy == offer}/>
+      }
+    </ul>
+    <p class="note">
+      "The advice follows each hat as it shrinks, to the visitors in the forecast that your own hats "
+      "would miss. It supposes that you draw the hat in time, and doesn't count tricks."
+    </p>
+  </section>
+}
+
+view Offer(shop: Game, offer: Int, advice: Advice, is_best: Bool) {
+  hat = advice.hat
+  is_sold = shop.bought.has(offer)
+
+  <li class="offer wool-{hat.wool.name}" class.sold={is_sold}>
+    if is_best { <span class="rosette">"Best buy"</span> }
+    <div class="goods" tabindex="0"><HatCard hat={hat}/></div>
+    if is_sold {
+      <p class="stamp">"In your deck"</p>
+    } else {
+      <button
+        aria-label="Buy the {hat.description()} for {hat.price()}"
+        disabled={not shop.allows(:buy(offer))}
+        on.click={if is_single(event) { session.play(:buy(offer)) }}
+      >
+        "Buy for " <Coins amount={hat.price()}/>
+      </button>
+      <AdviceSlip advice={advice}/>
+    }
+  </li>
+}
+
+view AdviceSlip(advice: Advice) {
+  <ol class="slip">
+    for stop in advice.route key stop.day {
+      <li>
+        <span class="when">"{short_date(stop.day)} "</span>
+        <SizeTag size={stop.size}/>
+        <span class="what">" {errand(stop)} "</span>
+        <span>{signed(stop.gain)}</span>
+      </li>
+    }
+    if advice.route.is_empty() { <li>"No extra trade in sight."</li> }
+    <li class="price">
+      <span class="what">"Price "</span><span>{signed(-advice.hat.price())}</span>
+    </li>
+    <li class="verdict" class.gains={advice.profit() > 0}>
+      <span class="what">
+        if advice.profit() < 0 { "Loss " } else { "Profit " }
+      </span>
+      <span>{signed(advice.profit())}</span>
+    </li>
+  </ol>
+}
+
+fn errand(stop: Stop) -> Text {
+  if stop.is_rental() and Folk.of_size(stop.size) is some(folk) { folk.name } else { "wash it" }
+}
