@@ -30,7 +30,7 @@
 .felt.phase-evening { background-color: #292b52; }
 
 .board { display: grid; grid-template-columns: minmax(0, 1fr) minmax(340px, 34%); align-items: start; gap: 16px; }
-.play-area { display: grid; grid-template-columns: minmax(0, 1fr); gap: 16px; }
+.play-area, .sidelines { display: grid; grid-template-columns: minmax(0, 1fr); gap: 16px; }
 .board :is(ul, ol) { margin: 0; padding: 0; list-style: none; }
 .board :is(p, li, h2) { margin: 0; }
 

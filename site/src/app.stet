@@ -1,6 +1,7 @@
 // The Shrinking Deck. The game is in rules/, its state is in session.stet, and the rest draws it.
 import ./art/hat_art { Stitches }
 import ./session
+import ./views/forecast { Forecast }
 import ./views/hand { Hand }
 import ./views/shop_floor { ShopFloor }
 import ./views/stall { Stall }
@@ -21,6 +22,9 @@ view Page() {
           <Hand shop={shop}/>
         }
       </div>
+      <aside class="sidelines">
+        <Forecast shop={shop} outlook={session.outlook} trail={session.shown_trail}/>
+      </aside>
     </main>
   </div>
 }

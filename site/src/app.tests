@@ -68,3 +68,23 @@ test "a double click doesn't also rent out the card that's drawn" {
   tab.double_click("Card 4: size 7 lambswool bobble hat")
   expect till(tab) == "13"
 }
+
+test "the forecast shows today and the next seven days" {
+  tab = open_tab("/")
+  expect tab.count(css(".column")) == 8 and tab.count(css(".hatless")) == 37
+  friday = `.column[aria-label="Fri 5: 1 giant, 3 humans at a party, 1 doll"]`
+  expect tab.attribute(css(friday), "transform") == "translate(189 0)"
+  expect tab.attribute(css("{friday} .cell:has(.party)"), "transform") == "translate(0 115)"
+  expect tab.count(css("{friday} .cell:has(.party) circle")) == 3
+  tab.click("Card 4: size 7 lambswool bobble hat")
+  expect tab.count(css(".met")) == 1
+}
+
+test "pointing at a card draws its wash on the forecast" {
+  tab = open_tab("/")
+  tab.hover("Card 1: size 5 merino bobble hat")
+  expect tab.is_visible(
+    "Washed tonight, the size 5 merino bobble hat is back on Wed 3 as a size 4."
+  )
+  expect tab.attribute(css(".yarn"), "points") == "21,115 21,115 105,153 651,153"
+}

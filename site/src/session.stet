@@ -5,12 +5,28 @@ import ./rules/deck { Slot }
 import ./rules/diary { Diary }
 import ./rules/fitting { Fitting, try_on }
 import ./rules/game { Move }
+import ./rules/trail { Spotlight, Trail, trail_for }
 
 live saved = storage.slot("shrinking-deck", Diary {})
 
 pub live current = @saved.value.game()
 pub live can_undo = @saved.value.can_undo()
 pub live outlook: Outlook? = if @current.phase is :evening { outlook_for(@current) } else { none }
+
+var pointed_at: Spotlight? = none
+
+// The forecast follows the hat that was last pointed at, or else the best buy.
+pub live spotlight: Spotlight? = if trail_of(@pointed_at) is not none {
+  @pointed_at
+} else {
+  @outlook?.best_buy(@current).map(offer => Spotlight.offer(offer))
+}
+
+pub live shown_trail = trail_of(@spotlight)
+
+fn trail_of(hat: Spotlight?) -> Trail? { trail_for(try hat, @current, @outlook) }
+
+pub fn point_at(hat: Spotlight) { @pointed_at = hat }
 
 // The hat that a customer is trying on, and is about to hand back.
 pub var misfit: Fitting? = none
@@ -19,6 +35,7 @@ pub var misfit: Fitting? = none
 // or that another tab got there first, and the page already shows why.
 pub fn play(move: Move) {
   @misfit = none
+  if move is :open | :close { @pointed_at = none }
   @saved.change(it => it.play(move)) catch _ { return }
 }
 

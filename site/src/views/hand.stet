@@ -28,6 +28,8 @@ view HandCard(shop: Game, slot: Slot, id: Int) {
     class="plain hand-card"
     class.fits={taker is not none}
     aria-label="Card {slot + 1}: {hat.description()}"
+    on.pointerenter={session.point_at(:hand(slot))}
+    on.focus={session.point_at(:hand(slot))}
     on.click={if is_single(event) { session.offer(slot) }}
   >
     <span class="dealt" key={id}><HatCard hat={hat}/></span>

@@ -18,6 +18,7 @@ header > div { flex: 1 1 15rem; }
 
 .stall .offers { display: grid; grid-template-columns: repeat(4, minmax(0, 1fr)); gap: 14px 4px; margin: 8px -6px 0; }
 .offer { position: relative; display: flex; flex-direction: column; gap: 8px; padding: 6px; border-radius: 16px; }
+.lit { background: color-mix(in srgb, var(--wool) 13%, transparent); }
 .goods { display: flex; border-radius: 12px; }
 .sold .goods { opacity: 0.35; }
 

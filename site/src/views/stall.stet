@@ -46,7 +46,13 @@ view Offer(shop: Game, offer: Int, advice: Advice, is_best: Bool) {
   hat = advice.hat
   is_sold = shop.bought.has(offer)
 
-  <li class="offer wool-{hat.wool.name}" class.sold={is_sold}>
+  <li
+    class="offer wool-{hat.wool.name}"
+    class.sold={is_sold}
+    class.lit={session.spotlight == :offer(offer)}
+    on.pointerenter={session.point_at(:offer(offer))}
+    on.focusin={session.point_at(:offer(offer))}
+  >
     if is_best { <span class="rosette">"Best buy"</span> }
     <div class="goods" tabindex="0"><HatCard hat={hat}/></div>
     if is_sold {

@@ -1,0 +1,66 @@
+// The thread that's drawn across the forecast, to show one hat's size on each day.
+import ./advice { Outlook }
+import ./deck { Slot }
+import ./game { Game }
+import ./hats { Hat }
+import ./route { Stop }
+import ./season { day_name, season_days }
+
+pub type Spotlight = hand(Slot) | card(id: Int) | offer(Int)
+
+// `washes` has the days at whose end the hat goes in the wash.
+pub data Trail { hat: Hat, washes: List<Int>, stops: List<Stop> = [], caption: Text }
+
+pub fn trail_for(spotlight: Spotlight, game: Game, outlook: Outlook?) -> Trail? {
+  match spotlight {
+    :hand(slot) => if_rented_today(try game.deck.hat_in(slot), game)
+    :card(id) => {
+      card = try game.deck.cards.get(id)
+      if card.place is :gone { return none }
+      var trail = planned(card.hat, (try outlook).routes[id])
+      if card.place is :wash(back_on) { trail.washes.insert(0, back_on - card.hat.wool.nights) }
+      trail
+    }
+    :offer(offer) => {
+      if game.bought.has(offer) { return none }
+      advice = try (try outlook).offers.get(offer)
+      planned(advice.hat, advice.route)
+    }
+  }
+}
+
+fn if_rented_today(hat: Hat, game: Game) -> Trail {
+  when = day_name(game.day + hat.wool.nights, game.day)
+  fate = if hat.size == 1 {
+    "shrinks to a pom-pom"
+  } else {
+    "is back {when} as a size {hat.size - 1}"
+  }
+
+  Trail { hat, washes: [game.day], caption: "Washed tonight, the {hat.description()} {fate}." }
+}
+
+fn planned(hat: Hat, stops: [Stop]) -> Trail {
+  visitors = stops.count(stop => stop.is_rental()).with_noun("visitor", "visitors")
+  caption = "The advice finds {visitors} for the {hat.description()}."
+  Trail { hat, washes: stops.map(stop => stop.day), stops, caption }
+}
+
+// The day and size at each bend. The thread is level while the hat is dry, and slopes in the wash.
+pub fn Trail.bends(self, today: Int) -> List<(Int, Int)> {
+  var size: Int = @hat.size
+  var bends: List<(Int, Int)> = [(min(today, @washes.first() else today), size)]
+  for day in @washes {
+    bends.push((day, size))
+    size -= 1
+    bends.push((day + @hat.wool.nights, size))
+  }
+
+  if size > 0 and bends[bends.size - 1].0 < season_days { bends.push((season_days, size)) }
+  bends
+}
+
+test "the thread drops a size in each wash, over as many nights as the wool takes" {
+  trail = Trail { hat: Hat { size: 4, wool: :merino }, washes: [3, 6], caption: "" }
+  expect trail.bends(1) == [(1, 4), (3, 4), (5, 3), (6, 3), (8, 2), (15, 2)]
+}
