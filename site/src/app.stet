@@ -6,6 +6,7 @@ import ./views/hand { Hand }
 import ./views/shop_floor { ShopFloor }
 import ./views/stall { Stall }
 import ./views/top_bar { TopBar }
+import ./views/washing_line { WashingLine }
 
 view Page() {
   shop = session.current
@@ -24,6 +25,7 @@ view Page() {
       </div>
       <aside class="sidelines">
         <Forecast shop={shop} outlook={session.outlook} trail={session.shown_trail}/>
+        <WashingLine evening={session.latest_evening} today={shop.day}/>
       </aside>
     </main>
   </div>

@@ -88,3 +88,22 @@ test "pointing at a card draws its wash on the forecast" {
   )
   expect tab.attribute(css(".yarn"), "points") == "21,115 21,115 105,153 651,153"
 }
+
+test "the washing line says when each hat is back, and at what size" {
+  tab = first_evening()
+  expect tab.texts(css(".pegged")) == [
+    "size 7 → size 6 tomorrow",
+    "size 3 → size 2 tomorrow",
+    "size 2 → size 1 on Wed 3",
+    "size 1 → size 0 on Thu 4",
+  ]
+
+  tab.click("Open the shop")
+  expect tab.texts(css(".pegged .when")) == ["back today", "back today", "tomorrow", "on Thu 4"]
+  for _ in 0..2 {
+    tab.click("Close and wash up")
+    tab.click("Open the shop")
+  }
+
+  expect tab.texts(css(".pegged")) == ["size 1 → size 0 a pom-pom!"]
+}

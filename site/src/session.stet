@@ -4,12 +4,19 @@ import ./rules/advice { Outlook, outlook_for }
 import ./rules/deck { Slot }
 import ./rules/diary { Diary }
 import ./rules/fitting { Fitting, try_on }
-import ./rules/game { Move }
+import ./rules/game { Game, Move }
 import ./rules/trail { Spotlight, Trail, trail_for }
 
 live saved = storage.slot("shrinking-deck", Diary {})
 
 pub live current = @saved.value.game()
+
+pub live latest_evening: Game? = if @current.phase is :trading {
+  @saved.value.last_night()
+} else {
+  @current
+}
+
 pub live can_undo = @saved.value.can_undo()
 pub live outlook: Outlook? = if @current.phase is :evening { outlook_for(@current) } else { none }
 

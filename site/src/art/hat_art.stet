@@ -36,6 +36,7 @@ pub view HatPicture(hat: Hat, ...svg) {
 pub view HatShape(hat: Hat) {
   <g class="hat wool-{hat.wool.name}">
     match hat.style {
+      _ if hat.size == 0 => <PomPom/>
       :bobble => <Bobble/>
       :beret => <Beret/>
       :topper => <Topper/>
@@ -54,6 +55,8 @@ view Ribbed(outline: Literal) {
   <path class="trim" d={outline}/>
   <path fill="url(#rib)" d={outline}/>
 }
+
+view PomPom() { <circle class="pom-pom" cy="-18" r="40"/> }
 
 view Bobble() {
   <Knitted outline="M-30 -8C-31 -58 31 -58 30 -8Z"/>

@@ -9,6 +9,13 @@ pub Diary is Json
 
 pub fn Diary.game(self) -> Game { @replay().0 }
 
+// The game as it was just before the shop last opened. There's none on the first day.
+pub fn Diary.last_night(self) -> Game? {
+  (_, played) = @replay()
+  opening = try @moves[..played].find_last_where(move => move is :open)
+  Diary { season: @season, moves: @moves[..opening] }.game()
+}
+
 // Returns the game and the number of moves that it allowed. It stops at one that's refused.
 fn Diary.replay(self) -> (Game, Size) {
   var game = Game(Season(@season))
