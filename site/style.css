@@ -49,8 +49,15 @@
 .panel h2 { font-size: 1.15rem; font-weight: 700; }
 .note { color: var(--faded-ink); font-size: 0.82rem; line-height: 1.35; }
 
+button:not(.plain, .ghost, .primary, th *) { background: #f0e1c0; color: var(--ink); }
+button:not(.plain, .ghost, .primary, th *):enabled:hover { background: #e6d2a6; }
 button.primary { border-color: #b9851a; background: var(--gold); color: var(--ink); font-weight: 700; }
 button.primary:hover { background: #ffcd57; }
+
+@media (min-width: 981px) {
+  .board { grid-template-rows: auto 1fr; }
+  .sidelines { position: sticky; top: 12px; grid-row: span 2; }
+}
 
 @media (max-width: 980px) {
   .board { grid-template-columns: minmax(0, 1fr); }

@@ -5,6 +5,7 @@ import ./views/forecast { Forecast }
 import ./views/hand { Hand }
 import ./views/shop_floor { ShopFloor }
 import ./views/stall { Stall }
+import ./views/stock { Stock }
 import ./views/top_bar { TopBar }
 import ./views/washing_line { WashingLine }
 
@@ -27,6 +28,7 @@ view Page() {
         <Forecast shop={shop} outlook={session.outlook} trail={session.shown_trail}/>
         <WashingLine evening={session.latest_evening} today={shop.day}/>
       </aside>
+      <Stock shop={shop} routes={session.routes}/>
     </main>
   </div>
 }

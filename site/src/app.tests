@@ -107,3 +107,22 @@ test "the washing line says when each hat is back, and at what size" {
 
   expect tab.texts(css(".pegged")) == ["size 1 → size 0 a pom-pom!"]
 }
+
+test "the deck lists every hat, and where it is" {
+  tab = open_tab("/")
+  tab.click("Card 4: size 7 lambswool bobble hat")
+  expect tab.texts(css("#deck .size-tag")) == [7, 6, 5, 5, 4, 3, 2, 1].map(it => "size {it}")
+  expect tab.texts(css("#deck .place"))
+    == ["Rented out", "Pile", "Hand", "Pile", "Hand", "Hand", "Hand", "Hand"]
+}
+
+test "a clean hat can be washed for a coin, or unraveled for nothing" {
+  tab = first_evening()
+  tab.double_click("Wash the size 5 merino bobble hat")
+  tab.double_click("Unravel the size 5 lambswool top hat")
+  expect till(tab) == "31" and tab.is_visible("Your deck: 7 hats")
+  expect tab.texts(css(".pegged")).has("size 5 → size 4 on Wed 3")
+  tab.click("Undo")
+  tab.click("Undo")
+  expect till(tab) == "32" and tab.is_visible("Your deck: 8 hats") and tab.is_disabled("Undo")
+}

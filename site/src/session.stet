@@ -11,14 +11,18 @@ live saved = storage.slot("shrinking-deck", Diary {})
 
 pub live current = @saved.value.game()
 
-pub live latest_evening: Game? = if @current.phase is :trading {
-  @saved.value.last_night()
-} else {
-  @current
+pub live latest_evening: Game? = match @current.phase {
+  :trading => @saved.value.last_night()
+  :evening => @current
+  :over => none
 }
 
 pub live can_undo = @saved.value.can_undo()
-pub live outlook: Outlook? = if @current.phase is :evening { outlook_for(@current) } else { none }
+
+// The advice is worked out in the evening, and its plan for each card stands through the next day.
+live latest_outlook = @latest_evening.map(outlook_for)
+pub live outlook: Outlook? = if @current.phase is :evening { @latest_outlook } else { none }
+pub live routes = @latest_outlook?.routes else []
 
 var pointed_at: Spotlight? = none
 

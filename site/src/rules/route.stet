@@ -1,6 +1,6 @@
 // The most that one hat can earn from the days ahead, shrinking as it goes.
 import ./game { soap_price }
-import ./hats { HatSize, Wool }
+import ./hats { Folk, HatSize, Wool }
 import ./season { Day }
 
 // A day at whose end the hat goes in the wash, and the size that it has until then. `gain` is its
@@ -8,6 +8,10 @@ import ./season { Day }
 pub data Stop { day: Int, size: Int, gain: Int }
 
 pub fn Stop.is_rental(self) -> Bool { @gain > 0 }
+
+pub fn Stop.errand(self) -> Text {
+  if @is_rental() and Folk.of_size(@size) is some(folk) { folk.name } else { "wash" }
+}
 
 pub fn worth(route: [Stop]) -> Int { route.sum(stop => stop.gain) }
 

@@ -2,7 +2,6 @@
 import icons { Icon }
 import ../rules/advice { Advice, Outlook }
 import ../rules/game { Game }
-import ../rules/hats { Folk }
 import ../rules/route { Stop }
 import ../rules/season { short_date }
 import ../session
@@ -76,7 +75,7 @@ view AdviceSlip(advice: Advice) {
       <li>
         <span class="when">"{short_date(stop.day)} "</span>
         <SizeTag size={stop.size}/>
-        <span class="what">" {errand(stop)} "</span>
+        <span class="what">" {stop.errand()} "</span>
         <span>{signed(stop.gain)}</span>
       </li>
     }
@@ -91,8 +90,4 @@ view AdviceSlip(advice: Advice) {
       <span>{signed(advice.profit())}</span>
     </li>
   </ol>
-}
-
-fn errand(stop: Stop) -> Text {
-  if stop.is_rental() and Folk.of_size(stop.size) is some(folk) { folk.name } else { "wash it" }
 }

@@ -1,0 +1,115 @@
+// The whole deck as a table. In the evening, this is where it's tuned.
+import fields
+import extra/data_table
+import ../art/hat_art { HatPicture }
+import ../rules/deck { Card, Place }
+import ../rules/game { Game, Move, soap_price }
+import ../rules/route { Stop }
+import ../rules/season { DayNumber, day_name, short_date }
+import ../session
+import ./clicks { is_single }
+import ./tokens { Coins, SizeTag }
+
+data Row { id: Int, name: Text, size: Int, place: Text }
+Row is fields.Fields
+
+fn rows_for(shop: Game) -> List<Row> {
+  var rows = List<Row>()
+  for id, card in shop.deck.cards {
+    if card.place is :gone { continue }
+    rows.push(Row { id, name: card.hat.name(), size: card.hat.size, place: place_name(card.place) })
+  }
+
+  rows
+}
+
+table place_name(place: Place) -> Str {
+  :pile    => "Pile"
+  :hand(_) => "Hand"
+  :aside   => "Set aside"
+  :worn    => "Rented out"
+  :wash(_) => "In the wash"
+  :gone    => "Gone"
+}
+
+// The routes are the latest evening's plan, by card. There are none on the first day.
+pub view Stock(shop: Game, routes: List<List<Stop>>) {
+  live rows = rows_for(shop)
+  live is_evening = shop.phase is :evening
+  live columns = [
+    data_table.column("name", "Hat"),
+    data_table.column("size", "Size", cell_class: "card-top"),
+    data_table.column("plan", "Plan", cell_class: "wrap", has_data: false),
+    data_table.column("place", "Where"),
+  ]
+  live listing = data_table.table(@rows, row => "{row.id}", @columns, default_sort: "-size")
+
+  <section class="panel stock" id="deck" aria-labelledby="stock-title">
+    <h2 id="stock-title">"Your deck: {@rows.size.with_noun("hat", "hats")}"</h2>
+    <p class="note">
+      "Hats that fit nobody clog your hand. In the evening, you can wash a clean one to shrink it "
+      "on purpose, or unravel it for good."
+    </p>
+    <data_table.Table
+      table={@listing}
+      label="Your deck"
+      empty="You have no hats. The knitter calls every evening."
+    >
+      view cell(row, field) {
+        card = shop.deck.cards.get(row.id) else return
+        <div
+          class="stock-cell wool-{card.hat.wool.name}"
+          on.pointerenter={session.point_at(:card(row.id))}
+          on.focusin={session.point_at(:card(row.id))}
+        >
+          match field {
+            "name" => {
+              <HatPicture hat={card.hat} class="picture"/>
+              <span title={card.hat.style.trick}>{row.name}</span>
+            }
+            "size" => <SizeTag size={row.size}/>
+            "plan" => <Plan stops={routes.get(row.id)} today={shop.day}/>
+            else => if @is_evening and card.place is :pile {
+              <Chores shop={shop} id={row.id} card={card}/>
+            } else {
+              <span class="place">{row.place}</span>
+            }
+          }
+        </div>
+      }
+    </data_table.Table>
+    if @listing.page_count > 1 { <data_table.Footer table={@listing}/> }
+  </section>
+}
+
+view Plan(stops: List<Stop>?, today: DayNumber) {
+  <span class="plan">
+    match stops {
+      none => "Made tonight"
+      some([]) => "Nobody in sight"
+      some(known) => for stop in known key stop.day {
+        <span class="stop" class.due={stop.day == today}>
+          "{short_date(stop.day)} {stop.errand()}"
+        </span>
+      }
+    }
+  </span>
+}
+
+view Chores(shop: Game, id: Int, card: Card) {
+  <button
+    class="small"
+    aria-label="Wash the {card.hat.description()}"
+    disabled={not shop.allows(:wash(id))}
+    on.click={if is_single(event) { session.play(:wash(id)) }}
+  >
+    "Wash " <Coins amount={soap_price}/>
+  </button>
+  <button
+    class="small ghost"
+    aria-label="Unravel the {card.hat.description()}"
+    on.click={if is_single(event) { session.play(:unravel(id)) }}
+  >
+    "Unravel"
+  </button>
+}
