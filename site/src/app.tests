@@ -126,3 +126,38 @@ test "a clean hat can be washed for a coin, or unraveled for nothing" {
   tab.click("Undo")
   expect till(tab) == "32" and tab.is_visible("Your deck: 8 hats") and tab.is_disabled("Undo")
 }
+
+test "the advice shows each hat at the size that it will have on the day" {
+  tab = first_evening()
+  expect tab.texts(css(".offer:nth-child(1) .slip li"))
+    == ["Thu 4 size 7 giant +8", "Wed 8 size 6 troll +8", "Price −16", "Profit 0"]
+  expect tab.texts(css(".offer:nth-child(4) .slip li"))[..3]
+    == ["Tue 2 size 3 gnome +3", "Mon 6 size 2 wash −1", "Tue 7 size 1 mouse +3"]
+  expect tab.texts(css(".verdict")) == ["Profit 0", "Profit +5", "Loss −4", "Profit 0"]
+  expect tab.texts(css(".offer:has(.rosette) .verdict")) == ["Profit +5"]
+  expect tab.attribute(css(".yarn"), "points") == "21,115 189,115 315,153 651,153"
+}
+
+test "a hat that was bought for a party is flagged when someone asks for it sooner" {
+  tab = first_evening()
+  party_dots = css(`.column[aria-label^="Fri 5"] .cell:has(.party) .hatless`)
+  expect tab.count(party_dots) == 1
+  tab.click("Buy the size 5 cashmere bobble hat for 11")
+  expect tab.count(party_dots) == 0
+  expect tab.texts(css("#deck .wool-cashmere .stop")) == ["Fri 5 human"]
+
+  // This leaves five clean hats for the morning, so the new one is sure to be dealt.
+  tab.click("Unravel the size 6 lambswool bobble hat")
+  tab.click("Unravel the size 4 lambswool bobble hat")
+  tab.click("Open the shop")
+  expect tab.texts(css(".hand-card:has(.wool-cashmere) .ribbon")) == ["Save for Fri 5?"]
+}
+
+test "the stall says when the plan needs a wash tonight" {
+  tab = first_evening()
+  tab.click("Buy the size 4 merino bobble hat for 6")
+  expect tab.has_text(css(".reminder"), "washing 1 clean hat tonight")
+  expect tab.texts(css(".due")) == ["Mon 1 wash"]
+  tab.click("Wash the size 4 merino bobble hat")
+  expect tab.count(css(".reminder")) == 0
+}

@@ -25,7 +25,7 @@ pub fn outlook_for(game: Game) -> Outlook {
   }
 
   var unmet = forecast(game)
-  routes = route_cards(game.deck.cards, game.day, edit unmet)
+  routes = route_cards(game, edit unmet)
   offers = game.today().offers.map(hat => advise(hat, game.day, unmet))
   Outlook { routes, unmet, offers }
 }
@@ -40,6 +40,11 @@ pub fn Outlook.best_buy(self, game: Game) -> Size? {
   }
 
   best
+}
+
+// The cards whose routes begin with a wash tonight.
+pub fn Outlook.to_wash(self, today: Int) -> List<Int> {
+  List.filled_by(@routes.size, id => Int(id)).filter(id => @routes[id].first()?.day == today)
 }
 
 // Nobody is made up: each visitor and party in `part` is really there on that day.
@@ -60,18 +65,26 @@ fn forecast(game: Game) -> List<Day> {
   })
 }
 
-// The dearest wools choose first, and then the smallest hats, which have the fewest chances.
-fn route_cards(cards: [Card], today: Size, edit unmet: List<Day>) -> List<List<Stop>> {
+fn route_cards(game: Game, edit unmet: List<Day>) -> List<List<Stop>> {
   claim is_part_of(unmet, old unmet)
 
-  ids = List.filled_by(cards.size, id => id)
+  cards = game.deck.cards
   var routes = List.filled(cards.size, List<Stop>())
-  for id in ids.sorted_by(it => (-cards[it].hat.wool.fee, cards[it].hat.size)) {
-    routes[id] = route_of(cards[id], today, unmet)
+  for id in choosing_order(game) {
+    routes[id] = route_of(cards[id], game.day, unmet)
     for stop in routes[id] { cross_off(stop, edit unmet) }
   }
 
   routes
+}
+
+// The dearest wools choose first, and then the smallest hats, which have the fewest chances.
+// Tonight's purchases come last, so that each keeps the route that it was sold with.
+fn choosing_order(game: Game) -> List<Size> {
+  cards = game.deck.cards
+  var ids: List<Size> = List.filled_by(cards.size, id => id)
+  ids[..cards.size - game.bought.size].sort_by(id => (-cards[id].hat.wool.fee, cards[id].hat.size))
+  ids
 }
 
 fn route_of(card: Card, today: Size, days: [Day]) -> List<Stop> {

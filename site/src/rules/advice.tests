@@ -32,6 +32,17 @@ test "a hat in the wash is counted at the size, and from the day, that it comes 
     == [[], [:giant, :troll], [:giant], [], [], [], [], []]
 }
 
+test "a hat that's bought keeps its advised route, and upsets no other" (number: SeasonNumber) {
+  var game = Game(Season(number))
+  game.play(:close)
+  for offer in 0..4 {
+    if not game.allows(:buy(offer)) { continue }
+    before = outlook_for(game)
+    game.play(:buy(offer))
+    expect outlook_for(game).routes == before.routes + [before.offers[offer].route]
+  }
+}
+
 test "the advice knows no more than the forecast shows" {
   (arrival, stops) = each((7, 1), (8, 0))
   var days = List.filled(arrival, Day { visitors: [], offers: [giant_hat] })

@@ -41,8 +41,8 @@ fn next_rental(game: Game) -> Move? {
 
 fn evening_move(game: Game) -> Move {
   outlook = outlook_for(game)
-  for id, route in outlook.routes {
-    if route.first()?.day == game.day and game.allows(:wash(id)) { return :wash(id) }
+  for id in outlook.to_wash(game.day) {
+    if game.allows(:wash(id)) { return :wash(id) }
   }
 
   if outlook.best_buy(game) is some(offer) { :buy(offer) } else { :open }

@@ -11,6 +11,7 @@
 .hand li:empty { margin-bottom: 32px; min-height: 222px; border: 2px dashed #fff4; border-radius: 12px; }
 
 .hand-card {
+  position: relative;
   display: flex;
   flex-direction: column;
   align-items: stretch;
@@ -28,6 +29,19 @@
 
 .offer { padding: 4px 0; border-radius: 99px; color: var(--on-felt); font-size: 0.85rem; line-height: 18px; text-align: center; }
 .fits .offer { background: var(--paper); color: var(--ink); font-weight: 700; }
+
+.ribbon {
+  position: absolute;
+  top: -11px;
+  align-self: center;
+  padding: 0 8px;
+  border-radius: 99px;
+  background: var(--gold);
+  color: var(--ink);
+  font-size: 0.72rem;
+  font-weight: 700;
+  line-height: 17px;
+}
 
 .controls { display: flex; flex-wrap: wrap; align-items: center; justify-content: end; gap: 8px; }
 .hint { flex: 1 1 16rem; color: var(--on-felt); }

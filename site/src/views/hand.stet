@@ -1,7 +1,7 @@
 // The hand of five, and what can be done with it while the shop is open.
 import ../rules/deck { Slot, slots }
 import ../rules/game { Game }
-import ../rules/season { last_day }
+import ../rules/season { last_day, short_date }
 import ../session
 import ./clicks { is_single }
 import ./hat_card { HatCard }
@@ -33,6 +33,9 @@ view HandCard(shop: Game, slot: Slot, id: Int) {
     on.click={if is_single(event) { session.offer(slot) }}
   >
     <span class="dealt" key={id}><HatCard hat={hat}/></span>
+    if taker is not none and saved_for(id, shop.day) is some(day) {
+      <span class="ribbon">"Save for {short_date(day)}?"</span>
+    }
     <span class="offer">
       if taker is none {
         "Fits nobody"
@@ -41,6 +44,13 @@ view HandCard(shop: Game, slot: Slot, id: Int) {
       }
     </span>
   </button>
+}
+
+// The day of a card's next rental, if last night's plan has it sit out today.
+fn saved_for(id: Int, today: Int) -> Int? {
+  stops = try session.routes.get(id)
+  if stops.any(stop => stop.day <= today) { return none }
+  stops.first_where(stop => stop.is_rental())?.day
 }
 
 view Controls(shop: Game) {

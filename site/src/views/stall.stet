@@ -34,11 +34,22 @@ pub view Stall(shop: Game, outlook: Outlook) {
         <Offer shop={shop} offer={offer} advice={advice} is_best={@best_buy == offer}/>
       }
     </ul>
+    <WashReminder count={outlook.to_wash(shop.day).size}/>
     <p class="note">
       "The advice follows each hat as it shrinks, to the visitors in the forecast that your own hats "
-      "would miss. It supposes that you draw the hat in time, and doesn't count tricks."
+      "would miss. It supposes that you draw the hat in time, and doesn't count tricks, or "
+      "anyone who comes after the forecast."
     </p>
   </section>
+}
+
+view WashReminder(count: Int) {
+  if count > 0 {
+    <p class="reminder">
+      "The plan calls for washing {count.with_noun("clean hat", "clean hats")} tonight. "
+      <a href="#deck">"See your deck."</a>
+    </p>
+  }
 }
 
 view Offer(shop: Game, offer: Int, advice: Advice, is_best: Bool) {

@@ -9,5 +9,5 @@ pub view Coins(amount: Int) {
 }
 
 pub fn signed(amount: Int) -> Text {
-  if amount < 0 { "−{-amount}" } else { "+{amount}" }
+  if amount < 0 { "−{-amount}" } else if amount > 0 { "+{amount}" } else { "0" }
 }
