@@ -1,8 +1,10 @@
 // The Shrinking Deck. The game is in rules/, its state is in session.stet, and the rest draws it.
 import ./art/hat_art { Stitches }
+import ./rules/game { Game }
 import ./session
 import ./views/forecast { Forecast }
 import ./views/hand { Hand }
+import ./views/results { Results }
 import ./views/shop_floor { ShopFloor }
 import ./views/stall { Stall }
 import ./views/stock { Stock }
@@ -15,20 +17,24 @@ view Page() {
   <div class="light felt phase-{shop.phase.name}">
     <Stitches/>
     <TopBar shop={shop}/>
-    <main class="board">
-      <div class="play-area">
-        if session.outlook is some(outlook) {
-          <Stall shop={shop} outlook={outlook}/>
-        } else {
-          <ShopFloor shop={shop}/>
-          <Hand shop={shop}/>
-        }
-      </div>
-      <aside class="sidelines">
-        <Forecast shop={shop} outlook={session.outlook} trail={session.shown_trail}/>
-        <WashingLine evening={session.latest_evening} today={shop.day}/>
-      </aside>
-      <Stock shop={shop} routes={session.routes}/>
-    </main>
+    if shop.phase is :over { <Results shop={shop}/> } else { <Board shop={shop}/> }
   </div>
+}
+
+view Board(shop: Game) {
+  <main class="board">
+    <div class="play-area">
+      if session.outlook is some(outlook) {
+        <Stall shop={shop} outlook={outlook}/>
+      } else {
+        <ShopFloor shop={shop}/>
+        <Hand shop={shop}/>
+      }
+    </div>
+    <aside class="sidelines">
+      <Forecast shop={shop} outlook={session.outlook} trail={session.shown_trail}/>
+      <WashingLine evening={session.latest_evening} today={shop.day}/>
+    </aside>
+    <Stock shop={shop} routes={session.routes}/>
+  </main>
 }

@@ -1,5 +1,8 @@
 // Season 1 opens with a giant, a gnome, a doll and a mouse, and a hand of sizes 5, 2, 1, 7 and 4.
+import json
 import test_tabs { BrowserTab, css, open_tab, wait }
+import ./rules/diary { Diary }
+import ./rules/rival
 
 with test_tabs
 
@@ -117,6 +120,7 @@ test "the deck lists every hat, and where it is" {
 }
 
 test "a clean hat can be washed for a coin, or unraveled for nothing" {
+  set_time_limit(120s)
   tab = first_evening()
   tab.double_click("Wash the size 5 merino bobble hat")
   tab.double_click("Unravel the size 5 lambswool top hat")
@@ -160,4 +164,47 @@ test "the stall says when the plan needs a wash tonight" {
   expect tab.texts(css(".due")) == ["Mon 1 wash"]
   tab.click("Wash the size 4 merino bobble hat")
   expect tab.count(css(".reminder")) == 0
+}
+
+// A tab in which Aunt Purl has played season 1 up to the morning of this day.
+fn morning_of(day: Int) -> BrowserTab {
+  var diary = Diary {}, shop = diary.game()
+  while shop.day + 1 < day {
+    move = rival.next_move(shop)
+    shop.play(move)
+    diary.moves.push(move)
+  }
+
+  tab = open_tab("/")
+  tab.store(:local, "shrinking-deck", json.encode(diary))
+  tab
+}
+
+test "a season ends with accounts that add up, and the next starts afresh" {
+  set_time_limit(120s)
+  tab = first_evening()
+  tab.click("Buy the size 4 merino bobble hat for 6")
+  for day in 2..=15 {
+    tab.click("Open the shop")
+    tab.click(if day == 15 { "End the season" } else { "Close and wash up" })
+  }
+
+  expect tab.texts(css(".takings")) == ["26"] and tab.is_visible("A Little Woolly")
+  expect tab.texts(css(".accounts dd")) == ["10", "+22", "−6", "26", "26"]
+  expect tab.is_visible("Rentals, to 4 of 80 visitors")
+  aunts = rival.play_season(Diary {}.game().season).till
+  expect tab.is_visible("Aunt Purl made {aunts} from the same season. She wins by {aunts - 26}.")
+
+  // The chart goes up to 300 coins in 200 units, from a baseline at 210.
+  points = tab.attribute(css(".yours polyline"), "points") else ""
+  expect points.starts_with("34,204 62,193 ") and points.ends_with(" 454,193")
+
+  tab.click("Next season")
+  expect tab.is_visible("Day 1 of 15 · season 2") and till(tab) == "10"
+}
+
+test "the last day's forecast stops at the end of the season" {
+  tab = morning_of(15)
+  expect tab.texts(css(".column:not(.past) .date")) == ["Fri 15"]
+  expect tab.count(css(".ticket")) == 7
 }

@@ -5,6 +5,7 @@ import ./rules/deck { Slot }
 import ./rules/diary { Diary }
 import ./rules/fitting { Fitting, try_on }
 import ./rules/game { Game, Move }
+import ./rules/season { SeasonNumber }
 import ./rules/trail { Spotlight, Trail, trail_for }
 
 live saved = storage.slot("shrinking-deck", Diary {})
@@ -17,6 +18,7 @@ pub live latest_evening: Game? = match @current.phase {
   :over => none
 }
 
+pub live best_takings = @saved.value.best_takings
 pub live can_undo = @saved.value.can_undo()
 
 // The advice is worked out in the evening, and its plan for each card stands through the next day.
@@ -51,6 +53,11 @@ pub fn play(move: Move) {
 }
 
 pub fn undo() { @saved.change(it => it.undo()) }
+
+pub fn start_season(number: SeasonNumber) {
+  (@misfit, @pointed_at) = (none, none)
+  @saved.change(it => it.start_season(number))
+}
 
 // Rents out a hat from the hand, or else shows why nobody will take it.
 pub fn offer(slot: Slot) {
