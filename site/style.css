@@ -46,6 +46,7 @@
   outline-offset: -7px;
 }
 
+.felt dialog { background: var(--paper); color: var(--ink); }
 .panel h2 { font-size: 1.15rem; font-weight: 700; }
 .note { color: var(--faded-ink); font-size: 0.82rem; line-height: 1.35; }
 

@@ -1,5 +1,7 @@
 // The Shrinking Deck. The game is in rules/, its state is in session.stet, and the rest draws it.
+import widgets/tooltips
 import ./art/hat_art { Stitches }
+import ./commands
 import ./rules/game { Game }
 import ./session
 import ./views/forecast { Forecast }
@@ -14,8 +16,9 @@ import ./views/washing_line { WashingLine }
 view Page() {
   shop = session.current
 
-  <div class="light felt phase-{shop.phase.name}">
+  <div class="light felt phase-{shop.phase.name}" on.keydown={commands.press(event)}>
     <Stitches/>
+    <tooltips.Tooltips/>
     <TopBar shop={shop}/>
     if shop.phase is :over { <Results shop={shop}/> } else { <Board shop={shop}/> }
   </div>

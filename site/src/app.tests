@@ -3,6 +3,7 @@ import json
 import test_tabs { BrowserTab, css, open_tab, wait }
 import ./rules/diary { Diary }
 import ./rules/rival
+import ./rules/season { Season }
 
 with test_tabs
 
@@ -192,7 +193,7 @@ test "a season ends with accounts that add up, and the next starts afresh" {
   expect tab.texts(css(".takings")) == ["26"] and tab.is_visible("A Little Woolly")
   expect tab.texts(css(".accounts dd")) == ["10", "+22", "−6", "26", "26"]
   expect tab.is_visible("Rentals, to 4 of 80 visitors")
-  aunts = rival.play_season(Diary {}.game().season).till
+  aunts = rival.play_season(Season(1)).till
   expect tab.is_visible("Aunt Purl made {aunts} from the same season. She wins by {aunts - 26}.")
 
   // The chart goes up to 300 coins in 200 units, from a baseline at 210.
@@ -207,4 +208,42 @@ test "the last day's forecast stops at the end of the season" {
   tab = morning_of(15)
   expect tab.texts(css(".column:not(.past) .date")) == ["Fri 15"]
   expect tab.count(css(".ticket")) == 7
+}
+
+test "a day can be played by the keys, and one that's held counts once" {
+  tab = open_tab("/")
+  tab.key_down("4")
+  tab.key_repeat("4")
+  tab.key_up("4")
+  expect till(tab) == "13"
+  tab.press("r")
+  expect till(tab) == "11" and tab.count(css(".place", text: "Set aside")) == 2
+  for key in ["o", "u", "c", "c", "2", "r", "o", "o"] { tab.press(key) }
+  expect till(tab) == "11" and tab.is_visible("Tuesday")
+}
+
+test "the keys do nothing while the rules are open" {
+  tab = open_tab("/")
+  tab.click("Rules")
+  expect tab.is_visible("Merino takes 2 nights, and rents for 5.")
+  tab.press("4")
+  tab.click("Back to the shop")
+  expect till(tab) == "10"
+}
+
+test "a season is only given up for a valid number" {
+  tab = first_evening()
+  tab.click("New season")
+  for number in ["", "0", "10000", "hat"] {
+    tab.type("Season number", number)
+    expect tab.is_disabled("Start")
+  }
+
+  tab.click("Cancel")
+  expect till(tab) == "32"
+  tab.click("New season")
+  tab.type("Season number", "77")
+  tab.click("Start")
+  expect till(tab) == "10" and tab.is_visible("Day 1 of 15 · season 77")
+  expect tab.texts(css(".target")) == ["To beat {rival.play_season(Season(77)).till}"]
 }

@@ -5,7 +5,8 @@ import ./rules/deck { Slot }
 import ./rules/diary { Diary }
 import ./rules/fitting { Fitting, try_on }
 import ./rules/game { Game, Move }
-import ./rules/season { SeasonNumber }
+import ./rules/rival
+import ./rules/season { Season, SeasonNumber }
 import ./rules/trail { Spotlight, Trail, trail_for }
 
 live saved = storage.slot("shrinking-deck", Diary {})
@@ -20,6 +21,10 @@ pub live latest_evening: Game? = match @current.phase {
 
 pub live best_takings = @saved.value.best_takings
 pub live can_undo = @saved.value.can_undo()
+
+// This goes by the season's number, so that Aunt Purl doesn't play again after every move.
+live season_number = @saved.value.season
+pub live aunts_game = rival.play_season(Season(@season_number))
 
 // The advice is worked out in the evening, and its plan for each card stands through the next day.
 live latest_outlook = @latest_evening.map(outlook_for)

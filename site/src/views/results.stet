@@ -12,8 +12,7 @@ import ./till_chart { TillChart }
 import ./tokens { Coins, signed }
 
 pub view Results(shop: Game) {
-  live aunt = rival.play_season(shop.season)
-
+  aunt = session.aunts_game
   number = shop.season.number
 
   <main class="panel results">
@@ -21,9 +20,9 @@ pub view Results(shop: Game) {
       <Parade/>
       <p>"Your season's takings"</p>
       <p class="takings"><Coins amount={shop.till}/></p>
-      <h2>{rank(shop.till, @aunt.till)}</h2>
+      <h2>{rank(shop.till, aunt.till)}</h2>
       <p class="comparison">
-        "Aunt Purl made {@aunt.till} from the same season. {margin(shop.till - @aunt.till)}"
+        "Aunt Purl made {aunt.till} from the same season. {margin(shop.till - aunt.till)}"
       </p>
       <div class="choices">
         <button on.click={if is_single(event) { session.start_season(number) }}>
@@ -39,7 +38,7 @@ pub view Results(shop: Game) {
     </section>
     <section class="books">
       <h2>"The till, day by day"</h2>
-      <TillChart yours={till_by_day(shop.ledger())} rivals={till_by_day(@aunt.ledger())}/>
+      <TillChart yours={till_by_day(shop.ledger())} rivals={till_by_day(aunt.ledger())}/>
       <Accounts shop={shop}/>
     </section>
   </main>

@@ -1,0 +1,33 @@
+// The keyboard's shortcuts. One that doesn't suit the time of day is refused by the game.
+import widgets/shortcuts { Command }
+import ./rules/deck { Slot }
+import ./rules/game { Move }
+import ./session
+
+pub type Action = offer(Slot) | play(Move) | undo
+
+pub const all: List<Command<Action>> = [
+  Command { id: :offer(0), label: "First card", keys: "1" },
+  Command { id: :offer(1), label: "Second card", keys: "2" },
+  Command { id: :offer(2), label: "Third card", keys: "3" },
+  Command { id: :offer(3), label: "Fourth card", keys: "4" },
+  Command { id: :offer(4), label: "Fifth card", keys: "5" },
+  Command { id: :play(:rummage), label: "Rummage", keys: "r" },
+  Command { id: :play(:close), label: "Close the shop", keys: "c" },
+  Command { id: :play(:open), label: "Open the shop", keys: "o" },
+  Command { id: :undo, label: "Undo, in the evening", keys: "u" },
+]
+
+var listener = shortcuts.Listener()
+
+pub fn press(key: KeyEvent) {
+  // A key that's held down would rent out each new card unseen.
+  if key.repeat { return }
+
+  match @listener.press(key, all) {
+    some(:offer(slot)) => session.offer(slot)
+    some(:play(move)) => session.play(move)
+    some(:undo) => session.undo()
+    none => {}
+  }
+}
