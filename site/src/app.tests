@@ -247,3 +247,17 @@ test "a season is only given up for a valid number" {
   expect till(tab) == "10" and tab.is_visible("Day 1 of 15 · season 77")
   expect tab.texts(css(".target")) == ["To beat {rival.play_season(Season(77)).till}"]
 }
+
+test "the hint gives the odds of a rummage, and a tip explains a fee" {
+  tab = open_tab("/")
+  expect tab.is_visible("Pick a hat to rent it out. The pile has 3 hats, and 1 would fit.")
+  for key in ["4", "2", "3"] { tab.press(key) }
+  expect tab.is_visible("Pick a hat to rent it out. The pile is empty.")
+  expect tab.is_disabled("Rummage 2")
+  expect tab.attribute("Card 4: size 3 lambswool beret", "data-tip")
+    == "3 for the wool + 3 for tricks"
+  tab.press("4")
+  expect tab.is_visible("Every head has a hat!")
+  tab.click("Close and wash up")
+  expect tab.is_focused(css("#date"))
+}

@@ -53,15 +53,21 @@ pub var misfit: Fitting? = none
 // or that another tab got there first, and the page already shows why.
 pub fn play(move: Move) {
   @misfit = none
-  if move is :open | :close { @pointed_at = none }
   @saved.change(it => it.play(move)) catch _ { return }
+  if move is :open | :close { change_scene() }
 }
 
 pub fn undo() { @saved.change(it => it.undo()) }
 
 pub fn start_season(number: SeasonNumber) {
-  (@misfit, @pointed_at) = (none, none)
   @saved.change(it => it.start_season(number))
+  change_scene()
+}
+
+// The button that was pressed has gone, so the focus moves to the date, just above the new scene.
+fn change_scene() {
+  (@misfit, @pointed_at) = (none, none)
+  Window.focus("date")
 }
 
 // Rents out a hat from the hand, or else shows why nobody will take it.

@@ -1,5 +1,5 @@
 // Aunt Purl, who plays the same season to set a score to beat. She rents out whatever fits, and
-// takes all of the advice.
+// buys and washes as she's advised to.
 import ./advice { outlook_for }
 import ./deck { slots }
 import ./game { Game, Move }

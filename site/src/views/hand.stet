@@ -1,5 +1,6 @@
 // The hand of five, and what can be done with it while the shop is open.
 import ../rules/deck { Slot, slots }
+import ../rules/fees { Fee }
 import ../rules/game { Game }
 import ../rules/season { last_day, short_date }
 import ../session
@@ -23,11 +24,15 @@ pub view Hand(shop: Game) {
 view HandCard(shop: Game, slot: Slot, id: Int) {
   hat = shop.deck.hat_in(slot) else return
   taker = shop.taker(hat)
+  fee = shop.fee(hat)
+  worth = if taker is none { "Fits nobody" } else { "Rent for {fee.total()}" }
 
   <button
     class="plain hand-card"
     class.fits={taker is not none}
     aria-label="Card {slot + 1}: {hat.description()}"
+    aria-description="{worth}. {hat.style.trick}"
+    data-tip={if taker is none { none } else { breakdown(fee) }}
     on.pointerenter={session.point_at(:hand(slot))}
     on.focus={session.point_at(:hand(slot))}
     on.click={if is_single(event) { session.offer(slot) }}
@@ -40,7 +45,7 @@ view HandCard(shop: Game, slot: Slot, id: Int) {
       if taker is none {
         "Fits nobody"
       } else {
-        "Rent for " <Coins amount={shop.fee(hat).total()}/>
+        "Rent for " <Coins amount={fee.total()}/>
       }
     </span>
   </button>
@@ -57,7 +62,7 @@ view Controls(shop: Game) {
   <div class="controls">
     <p class="hint">{hint(shop)}</p>
     <button
-      aria-label="Rummage"
+      data-tip="Swap the hats that fit nobody for others from the pile"
       disabled={not shop.allows(:rummage)}
       on.click={if is_single(event) { session.play(:rummage) }}
     >
@@ -77,16 +82,21 @@ fn can_rent(shop: Game) -> Bool {
 }
 
 fn hint(shop: Game) -> Text {
+  if shop.queue.all(customer => customer.rental is not none) { return "Every head has a hat!" }
+
   pile = shop.deck.hats_at(:pile)
   fitting = pile.count(hat => shop.taker(hat) is not none)
-  if shop.queue.all(customer => customer.rental is not none) { return "Every head has a hat!" }
-  if can_rent(shop) {
-    return "Pick a hat to rent it out. There are {pile.size} more in the pile."
-  }
+  prompt = if can_rent(shop) { "Pick a hat to rent it out." } else { "Nothing in your hand fits." }
+  if pile.is_empty() { return "{prompt} The pile is empty." }
+  "{prompt} The pile has {pile.size.with_noun("hat", "hats")}, and {fitting} would fit."
+}
 
-  if fitting == 0 {
-    return "None of your clean hats is left to draw for these customers."
-  }
+// Spells out a fee that's more than the one on the card.
+fn breakdown(fee: Fee) -> Text? {
+  if fee.total() == fee.wool { return none }
 
-  "{fitting} of the {pile.size} in the pile would fit. A rummage swaps your hand for new draws."
+  var text = "{fee.wool} for the wool"
+  if fee.party > 0 { text += " + {fee.party} for the party" }
+  if fee.tricks > 0 { text += " + {fee.tricks} for tricks" }
+  text
 }

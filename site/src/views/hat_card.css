@@ -26,4 +26,6 @@
   .corners { gap: 3px; padding: 4px 4px 0; font-size: 0.9rem; }
   .wearer { font-size: 0.7rem; }
   .picture { height: 54px; }
+  .style { font-size: 0.85rem; }
+  .trick { padding-inline: 3px; font-size: 0.7rem; }
 }

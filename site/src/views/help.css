@@ -1,5 +1,5 @@
 .help { width: min(42rem, 100vw - 24px); max-width: none; }
-h2 { outline: none; }
+h2 { font: 700 1.4rem var(--font-heading); outline: none; }
 .help :is(p, ul) { margin: 4px 0; }
 .help li { margin: 2px 0; }
 .help h3 { margin: 12px 0 0; font: 700 1rem var(--font-heading); }

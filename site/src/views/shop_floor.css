@@ -43,6 +43,7 @@
 .announcement { position: absolute; inset: 10px 10px auto; display: flex; justify-content: center; }
 .announcement p { padding: 6px 16px; border: 2px solid var(--ink); border-radius: 20px; font: 700 1rem var(--font-heading); text-align: center; }
 .complaint { background: #fff; }
+.welcome { background: var(--paper); }
 .party { background: var(--gold); }
 
 @keyframes arrive { from { opacity: 0; translate: 50px 0; } }

@@ -24,6 +24,8 @@ pub view ShopFloor(shop: Game) {
         <p class="complaint">"“{fitting.complaint}”"</p>
       } else if shop.today().party is some(host) {
         <p class="party">"It's the {host.party}: {host.plural} pay double!"</p>
+      } else if shop.day == 0 {
+        <p class="welcome">"Exact sizes only. And mind: worn hats shrink in the wash!"</p>
       }
     </div>
   </section>

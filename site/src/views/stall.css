@@ -49,5 +49,6 @@ header > div { flex: 1 1 15rem; }
 @keyframes stamp { from { opacity: 0; scale: 2; } }
 
 @media (max-width: 640px) {
+  header > div { flex-basis: 100%; }
   .stall .offers { grid-template-columns: repeat(2, minmax(0, 1fr)); }
 }

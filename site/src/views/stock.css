@@ -3,6 +3,7 @@
 .stock :global(td) { padding-block: 2px; }
 
 .stock-cell { display: flex; align-items: center; gap: 6px; min-height: 36px; }
+.size-cell { justify-content: end; }
 .picture { flex: none; width: 42px; height: 36px; }
 .place { color: var(--faded-ink); }
 

@@ -36,10 +36,11 @@ table place_name(place: Place) -> Str {
 pub view Stock(shop: Game, routes: List<List<Stop>>) {
   live rows = rows_for(shop)
   live is_evening = shop.phase is :evening
+  live plan_title = if @is_evening { "Plan" } else { "Last night's plan" }
   live columns = [
     data_table.column("name", "Hat"),
     data_table.column("size", "Size", cell_class: "card-top"),
-    data_table.column("plan", "Plan", cell_class: "wrap", has_data: false),
+    data_table.column("plan", @plan_title, cell_class: "wrap", has_data: false),
     data_table.column("place", "Where"),
   ]
   live listing = data_table.table(@rows, row => "{row.id}", @columns, default_sort: "-size")
@@ -59,6 +60,7 @@ pub view Stock(shop: Game, routes: List<List<Stop>>) {
         card = shop.deck.cards.get(row.id) else return
         <div
           class="stock-cell wool-{card.hat.wool.name}"
+          class.size-cell={field == "size"}
           on.pointerenter={session.point_at(:card(row.id))}
           on.focusin={session.point_at(:card(row.id))}
         >
@@ -85,8 +87,8 @@ pub view Stock(shop: Game, routes: List<List<Stop>>) {
 view Plan(stops: List<Stop>?, today: DayNumber) {
   <span class="plan">
     match stops {
-      none => "Made tonight"
-      some([]) => "Nobody in sight"
+      none => "None yet"
+      some([]) => "Not needed"
       some(known) => for stop in known key stop.day {
         <span class="stop" class.due={stop.day == today}>
           "{short_date(stop.day)} {stop.errand()}"

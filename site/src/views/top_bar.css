@@ -5,7 +5,7 @@
 .logo { flex: none; width: 54px; margin: 0 -14px 0 -6px; }
 h1 { margin: 0 0 2px 8px; color: inherit; font-size: 1.6rem; font-weight: 700; white-space: nowrap; }
 
-.date { display: grid; line-height: 1.25; text-align: right; }
+.date { display: grid; line-height: 1.25; text-align: right; outline: none; }
 .date strong { font: 700 1.05rem var(--font-heading); }
 .date span { font-size: 0.8rem; }
 

@@ -20,7 +20,7 @@ pub view TopBar(shop: Game) {
       }
       <h1>"The Shrinking Deck"</h1>
     </div>
-    <p class="date">
+    <p class="date" id="date" tabindex="-1">
       <strong>
         {weekday(shop.day)} if shop.phase is not :trading { " evening" }
       </strong>
