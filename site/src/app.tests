@@ -261,3 +261,47 @@ test "the hint gives the odds of a rummage, and a tip explains a fee" {
   tab.click("Close and wash up")
   expect tab.is_focused(css("#date"))
 }
+
+test "two tabs share one game" {
+  first = open_tab("/")
+  second = open_tab("/")
+  first.press("4")
+  second.press("3")
+  for tab in [first, second] { tab.press("c") }
+  for tab in [first, second] { tab.press("o") }
+  for tab in [first, second] { expect till(tab) == "21" and tab.is_visible("Tuesday") }
+}
+
+test "a damaged save gives a game that can be played" {
+  tab = open_tab("/")
+  tab.store(:local, "shrinking-deck", each("moths", `{"season":0}`, `{"moves":["open"]}`))
+  tab.reload()
+  tab.press("4")
+  expect till(tab) == "13"
+}
+
+test "a shop with no hats can carry on" {
+  tab = open_tab("/")
+  tab.press("c")
+  for hat in Season(1).stock { tab.click("Unravel the {hat.description()}") }
+  tab.press("o")
+  tab.press("1")
+  expect tab.is_visible("You have no hats. The knitter calls every evening.")
+  expect tab.is_visible("Nothing in your hand fits. The pile is empty.")
+}
+
+test "the busiest days and the results fit a phone" {
+  set_time_limit(180s)
+  tab = morning_of(14)
+  tab.resize(360, 740)
+  for key in ["1", "c", "o", "c"] {
+    tab.press(key)
+    wait(1s)
+    expect not tab.overflows_horizontally(css("html"))
+  }
+}
+
+test "nothing that's pressed at random breaks the page" {
+  set_time_limit(180s)
+  morning_of(each(1, 12)).run_random_steps(60)
+}
