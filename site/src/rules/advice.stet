@@ -24,6 +24,11 @@ pub fn outlook_for(game: Game) -> Outlook {
     can_follow(advice.route, advice.hat.size, advice.hat.wool, game.day, result.unmet)
   }
 
+  claim every advice in result.offers {
+    route.total_gain(advice.route)
+      == route.most_to_gain(advice.hat.size, advice.hat.wool, game.day, result.unmet)
+  }
+
   var unmet = forecast(game)
   routes = route_cards(game, edit unmet)
   offers = game.today().offers.map(hat => advise(hat, game.day, unmet))

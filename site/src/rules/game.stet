@@ -50,6 +50,11 @@ pub type Game {
   claim @till >= 0
   claim @till == opening_float + @past_entries.sum(profit) + profit(@entry)
   claim @phase is not :evening or @day < last_day
+  // The customers are just those that were forecast.
+  claim @queue.size == @season.days[@day].visitors.size
+  claim every position, customer in @queue {
+    customer.folk == @season.days[@day].visitors[position]
+  }
   claim every method { obeys_the_wash(old @deck.cards, @deck.cards) }
 
 spec fn profit(entry: Entry) -> Int { entry.earned - entry.spent }
@@ -57,9 +62,9 @@ spec fn profit(entry: Entry) -> Int { entry.earned - entry.spent }
 pub fn Game.new(season: Season) -> Game {
   var deck = Deck()
   for hat in season.stock { deck.add(hat) }
-  var game = Game { season, deck, rng: random.stream(season.number, 1) }
-  game.open_doors()
-  game
+  var rng = random.stream(season.number, 1)
+  deck.deal(edit rng)
+  Game { season, deck, queue: queue_for(season.days[0]), rng }
 }
 
 pub fn Game.today(self) -> read Day { @season.days[@day] }
@@ -111,6 +116,9 @@ fn Game.rent(edit self, slot: Slot, position: Int) {
       and old @queue.get(position) is some(asked)
       and asked.rental is none
       and asked.folk.size == offered.size)
+  claim every id, card in old @deck.cards {
+    if succeeds and card.place == :hand(slot) { @deck.cards[id].place is :worn }
+  }
 
   hat = @deck.hat_in(slot) else fail Refusal.not_there
   customer = @queue.get(position) else fail Refusal.not_there
@@ -139,6 +147,10 @@ fn Game.rummage(edit self) {
 }
 
 fn Game.close(edit self) {
+  claim every id, card in old @deck.cards {
+    if card.place is :worn { @deck.cards[id].place == :wash(@day + card.hat.wool.nights) }
+  }
+
   @deck.tidy_up(@day)
   @phase = if @day == last_day { :over } else { :evening }
 }
@@ -169,15 +181,18 @@ fn Game.pay(edit self, price: Int) {
 }
 
 fn Game.start_next_day(edit self) {
+  // A hat stays in the wash until the day that it's due back, and no longer.
+  claim every id, card in old @deck.cards {
+    if card.place is :wash(back_on) { (@deck.cards[id].place == card.place) == (@day < back_on) }
+  }
+
   @past_entries.push(replace(edit @entry, Entry {}))
   @phase = :trading
   @day += 1
   @bought.clear()
   @deck.fetch_washing(@day)
-  @open_doors()
+  @deck.deal(edit @rng)
+  @queue = queue_for(@season.days[@day])
 }
 
-fn Game.open_doors(edit self) {
-  @queue = @today().visitors.map(folk => Customer { folk })
-  @deck.deal(edit @rng)
-}
+fn queue_for(day: Day) -> List<Customer> { day.visitors.map(folk => Customer { folk }) }

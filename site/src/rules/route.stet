@@ -62,9 +62,9 @@ spec fn fair_gain(day: Day, size: Int, wool: Wool) -> Int {
   }
 }
 
-spec fn total_gain(route: [Stop]) -> Int { route.sum(stop => stop.gain) }
+pub spec fn total_gain(route: [Stop]) -> Int { route.sum(stop => stop.gain) }
 
-spec fn most_to_gain(size: Int, wool: Wool, from: Int, days: [Day]) -> Int {
+pub spec fn most_to_gain(size: Int, wool: Wool, from: Int, days: [Day]) -> Int {
   decreases days.size - from
 
   if size <= 0 or from < 0 or from >= days.size { return 0 }

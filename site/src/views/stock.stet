@@ -70,7 +70,7 @@ pub view Stock(shop: Game, routes: List<List<Stop>>) {
               <span title={card.hat.style.trick}>{row.name}</span>
             }
             "size" => <SizeTag size={row.size}/>
-            "plan" => <Plan stops={routes.get(row.id)} today={shop.day}/>
+            "plan" => <Plan stops={copy routes.get(row.id)} today={shop.day}/>
             else => if @is_evening and card.place is :pile {
               <Chores shop={shop} id={row.id} card={card}/>
             } else {
