@@ -127,7 +127,7 @@ test "a clean hat can be washed for a coin, or unraveled for nothing" {
   tab.double_click("Unravel the size 5 lambswool top hat")
   expect till(tab) == "31" and tab.is_visible("Your deck: 7 hats")
   expect tab.texts(css(".pegged")).has("size 5 → size 4 on Wed 3")
-  tab.click("Undo")
+  tab.click("Undo last change")
   tab.click("Undo")
   expect till(tab) == "32" and tab.is_visible("Your deck: 8 hats") and tab.is_disabled("Undo")
 }

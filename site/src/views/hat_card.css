@@ -1,4 +1,5 @@
 .hat-card {
+  container-type: inline-size;
   display: flex;
   flex: 1;
   flex-direction: column;
@@ -22,7 +23,7 @@
 .trick { flex: 1; align-content: center; min-height: 3.2rem; padding: 2px 7px; font-size: 0.75rem; }
 .pace { padding: 5px 0 3px; background: var(--wool); color: #fff; font-size: 0.72rem; }
 
-@media (max-width: 640px) {
+@container (max-width: 122px) {
   .corners { gap: 3px; padding: 4px 4px 0; font-size: 0.9rem; }
   .wearer { font-size: 0.7rem; }
   .picture { height: 54px; }

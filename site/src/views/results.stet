@@ -3,7 +3,6 @@ import ../art/folk_art { Figure }
 import ../art/hat_art { scale_of }
 import ../rules/game { Game, opening_float }
 import ../rules/hats { Folk, Hat, Style, Wool }
-import ../rules/rival
 import ../rules/score { rank, till_by_day }
 import ../rules/season { most_seasons }
 import ../session

@@ -50,8 +50,8 @@
 @keyframes hop { 50% { translate: 0 -12px; } }
 @keyframes shudder { 25% { rotate: -4deg; } 75% { rotate: 4deg; } }
 
-@media (max-width: 640px) {
-  .shop-floor { --floor: 64px; }
+@container (max-width: 760px) {
+  .room { --floor: 64px; }
   .ticket, .served .ticket { flex-direction: column; justify-content: center; gap: 0; height: 42px; padding: 0 3px; }
   .ticket > :first-child { font-size: 0.66rem; line-height: 1.2; }
   .announcement p { padding: 4px 10px; font-size: 0.75rem; }

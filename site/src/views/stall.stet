@@ -58,6 +58,7 @@ view Offer(shop: Game, offer: Int, advice: Advice, is_best: Bool) {
 
   <li
     class="offer wool-{hat.wool.name}"
+    tabindex="-1"
     class.sold={is_sold}
     class.lit={session.spotlight == :offer(offer)}
     on.pointerenter={session.point_at(:offer(offer))}
@@ -66,7 +67,7 @@ view Offer(shop: Game, offer: Int, advice: Advice, is_best: Bool) {
     if is_best { <span class="rosette">"Best buy"</span> }
     <div class="goods" tabindex="0"><HatCard hat={hat}/></div>
     if is_sold {
-      <p class="stamp">"In your deck"</p>
+      <p class="stamp">"Bought"</p>
     } else {
       <button
         aria-label="Buy the {hat.description()} for {hat.price()}"

@@ -2,6 +2,8 @@
 .stock :global(:is(table, thead, tbody, tr, th, td)), .stock :global(div:has(> table)) { background: none; }
 .stock :global(td) { padding-block: 2px; }
 
+header { display: flex; align-items: center; justify-content: space-between; gap: 8px; }
+
 .stock-cell { display: flex; align-items: center; gap: 6px; min-height: 36px; }
 .size-cell { justify-content: end; }
 .picture { flex: none; width: 42px; height: 36px; }

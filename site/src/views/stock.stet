@@ -3,9 +3,9 @@ import fields
 import extra/data_table
 import ../art/hat_art { HatPicture }
 import ../rules/deck { Card, Place }
-import ../rules/game { Game, Move, soap_price }
+import ../rules/game { Game, soap_price }
 import ../rules/route { Stop }
-import ../rules/season { DayNumber, day_name, short_date }
+import ../rules/season { DayNumber, short_date }
 import ../session
 import ./clicks { is_single }
 import ./tokens { Coins, SizeTag }
@@ -45,8 +45,15 @@ pub view Stock(shop: Game, routes: List<List<Stop>>) {
   ]
   live listing = data_table.table(@rows, row => "{row.id}", @columns, default_sort: "-size")
 
-  <section class="panel stock" id="deck" aria-labelledby="stock-title">
-    <h2 id="stock-title">"Your deck: {@rows.size.with_noun("hat", "hats")}"</h2>
+  <section class="panel stock" id="deck" tabindex="-1" aria-labelledby="stock-title">
+    <header>
+      <h2 id="stock-title">"Your deck: {@rows.size.with_noun("hat", "hats")}"</h2>
+      if @is_evening {
+        <button class="small" disabled={not session.can_undo} on.click={session.undo()}>
+          "Undo last change"
+        </button>
+      }
+    </header>
     <p class="note">
       "Hats that fit nobody clog your hand. In the evening, you can wash a clean one to shrink it "
       "on purpose, or unravel it for good."

@@ -19,7 +19,7 @@ h1 { margin: 0 0 2px 8px; color: inherit; font-size: 1.6rem; font-weight: 700; w
 
 @keyframes ring { 40% { scale: 1.3; } }
 
-@media (max-width: 640px) {
+@media (max-width: 800px) {
   .top-bar { column-gap: 8px; }
   .shop-sign { flex-basis: calc(100% - 110px); }
   .date, .till, .target { order: 1; }
