@@ -305,3 +305,31 @@ test "nothing that's pressed at random breaks the page" {
   set_time_limit(180s)
   morning_of(each(1, 12)).run_random_steps(60)
 }
+
+test "a card gives its size, fee and pace, and its offer includes its trick" {
+  tab = open_tab("/")
+  tab.press("4")
+  expect tab.texts(css(".hand .wearer")) == ["human", "doll", "mouse", "gnome", "fox"]
+  expect tab.texts(css(".hand .size-tag")) == [5, 2, 1, 3, 4].map(it => "size {it}")
+  expect tab.texts(css(".hand .corners .coins")) == ["5", "5", "8", "3", "3"]
+  expect tab.texts(css(".hand .pace"))[1..4]
+    == ["Shrinks in 2 nights", "Shrinks in 3 nights", "Shrinks in 1 night"]
+  expect tab.texts(css(".hand .offer"))[3] == "Rent for 4"
+}
+
+test "the day's report leaves out those who went without, and what was spent" {
+  tab = open_tab("/")
+  for key in ["3", "r", "c"] { tab.press(key) }
+  expect tab.texts(css(".day-report")) == ["You served 1 of 4 today, and took 8."]
+}
+
+test "the forecast follows an offer, or a hat that's already in the wash" {
+  tab = first_evening()
+  tab.hover(css(".offer:nth-child(1)"))
+  expect tab.is_visible("The advice finds 2 visitors for the size 7 cashmere top hat.")
+  expect tab.attribute(css(".yarn"), "points") == "21,39 147,39 273,77 315,77 441,115 651,115"
+
+  // The doll's hat is a mouse's by Wednesday, and waits for the wedding on day 8.
+  tab.hover(css("#deck .size-cell.wool-merino", text: "size 2"))
+  expect tab.attribute(css(".yarn"), "points") == "21,229 21,229 105,267 315,267 399,305"
+}
