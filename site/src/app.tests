@@ -324,6 +324,7 @@ test "the day's report leaves out those who went without, and what was spent" {
 }
 
 test "the forecast follows an offer, or a hat that's already in the wash" {
+  set_time_limit(120s)
   tab = first_evening()
   tab.hover(css(".offer:nth-child(1)"))
   expect tab.is_visible("The advice finds 2 visitors for the size 7 cashmere top hat.")

@@ -61,7 +61,8 @@ pub fn Deck.add(edit self, hat: Hat) {
 // Fills the hand's empty slots. Drawing at random comes to the same as shuffling the pile first.
 pub fn Deck.deal(edit self, edit rng: Rng) {
   claim every id, card in old @cards {
-    @cards[id].hat == card.hat and (card.place is :pile or @cards[id].place == card.place)
+    is_drawn = card.place is :pile and @cards[id].place is :hand(_)
+    @cards[id].hat == card.hat and (is_drawn or @cards[id].place == card.place)
   }
 
   for slot in 0..hand_size {
@@ -122,7 +123,8 @@ pub fn Deck.tidy_up(edit self, today: Int) {
 // Takes out the hats that are due back. This is the only place where a size changes.
 pub fn Deck.fetch_washing(edit self, today: Int) {
   claim every id, card in old @cards {
-    if card.place is :wash(back_on) { (@cards[id].place == card.place) == (today < back_on) }
+    is_due = card.place is :wash(back_on) and back_on <= today
+    if is_due { @cards[id].place is :pile | :gone } else { @cards[id] == card }
   }
 
   for edit card in @cards {

@@ -95,7 +95,29 @@ pub fn Game.allows(self, move: Move) -> Bool {
 }
 
 pub fn Game.play(edit self, move: Move) {
+  spec is_new_day = succeeds and move is :open
   claim if fails { identical(self, old self) }
+  claim @day == old @day + (if is_new_day { 1 } else { 0 })
+
+  // A waiting customer takes any hat of their size, and no other. It's then worn.
+  claim if move is :rent(slot, customer) { succeeds == (old self).is_a_fit(slot, customer) }
+  claim every id, card in old @deck.cards {
+    if succeeds and move is :rent(slot, _) and card.place == :hand(slot) {
+      @deck.cards[id].place is :worn
+    }
+  }
+
+  // A worn hat goes in the wash at closing time, and comes out on the morning that it's due.
+  claim every id, card in old @deck.cards {
+    now = @deck.cards[id].place
+    match card.place {
+      :worn if succeeds and move is :close => now == :wash(@day + card.hat.wool.nights)
+      :worn => now is :worn
+      :wash(back_on) if is_new_day and back_on <= @day => now is not :wash(_)
+      :wash(_) => now == card.place
+      else => true
+    }
+  }
 
   match (@phase, move) {
     (:trading, :rent(slot, customer)) => @rent(slot, customer)
@@ -109,17 +131,13 @@ pub fn Game.play(edit self, move: Move) {
   }
 }
 
-fn Game.rent(edit self, slot: Slot, position: Int) {
-  // A waiting customer takes any hat of their size, and no other.
-  claim succeeds
-    == (old @deck.hat_in(slot) is some(offered)
-      and old @queue.get(position) is some(asked)
-      and asked.rental is none
-      and asked.folk.size == offered.size)
-  claim every id, card in old @deck.cards {
-    if succeeds and card.place == :hand(slot) { @deck.cards[id].place is :worn }
-  }
+spec fn Game.is_a_fit(self, slot: Slot, position: Int) -> Bool {
+  hat = @deck.hat_in(slot) else return false
+  customer = @queue.get(position) else return false
+  @phase is :trading and customer.rental is none and customer.folk.size == hat.size
+}
 
+fn Game.rent(edit self, slot: Slot, position: Int) {
   hat = @deck.hat_in(slot) else fail Refusal.not_there
   customer = @queue.get(position) else fail Refusal.not_there
   if customer.rental is not none { fail Refusal.not_there }
@@ -147,10 +165,6 @@ fn Game.rummage(edit self) {
 }
 
 fn Game.close(edit self) {
-  claim every id, card in old @deck.cards {
-    if card.place is :worn { @deck.cards[id].place == :wash(@day + card.hat.wool.nights) }
-  }
-
   @deck.tidy_up(@day)
   @phase = if @day == last_day { :over } else { :evening }
 }
@@ -181,11 +195,6 @@ fn Game.pay(edit self, price: Int) {
 }
 
 fn Game.start_next_day(edit self) {
-  // A hat stays in the wash until the day that it's due back, and no longer.
-  claim every id, card in old @deck.cards {
-    if card.place is :wash(back_on) { (@deck.cards[id].place == card.place) == (@day < back_on) }
-  }
-
   @past_entries.push(replace(edit @entry, Entry {}))
   @phase = :trading
   @day += 1
