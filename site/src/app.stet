@@ -1,4 +1,5 @@
 // The Shrinking Deck. The game is in rules/, its state is in session.stet, and the rest draws it.
+import widgets/floating
 import widgets/tooltips
 import ./art/hat_art { Stitches }
 import ./commands
@@ -18,7 +19,7 @@ view Page() {
 
   <div class="light felt phase-{shop.phase.name}" on.keydown={commands.press(event)}>
     <Stitches/>
-    <tooltips.Tooltips/>
+    <tooltips.Tooltips placement={floating.Placement { side: :top, align: :center }}/>
     <TopBar shop={shop}/>
     if shop.phase is :over { <Results shop={shop}/> } else { <Board shop={shop}/> }
   </div>
