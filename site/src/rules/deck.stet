@@ -30,9 +30,12 @@ spec fn may_become(before: Card, after: Card) -> Bool {
 
   after.hat.size == before.hat.size - (if has_left_wash { 1 } else { 0 })
     and after.hat.wool == before.hat.wool
+    and after.hat.style == before.hat.style
     and (before.place is not :worn or after.place is :worn | :wash(_))
     and (before.place is not :gone or after.place is :gone)
 }
+
+pub spec fn Card.is_clean(self) -> Bool { @place is :pile | :hand(_) | :aside }
 
 pub fn Deck.new() -> Deck { Deck {} }
 
@@ -108,7 +111,11 @@ pub fn Deck.unravel(edit self, id: Int) {
 // At closing time, the worn hats go in the wash and the clean ones go back on the pile.
 pub fn Deck.tidy_up(edit self, today: Int) {
   claim every id, card in old @cards {
-    if card.place is :worn { @cards[id].place == :wash(today + card.hat.wool.nights) }
+    match card.place {
+      :worn => @cards[id].place == :wash(today + card.hat.wool.nights)
+      :pile | :hand(_) | :aside => @cards[id].place is :pile
+      :wash(_) | :gone => @cards[id].place == card.place
+    }
   }
 
   for edit card in @cards {
@@ -124,7 +131,8 @@ pub fn Deck.tidy_up(edit self, today: Int) {
 pub fn Deck.fetch_washing(edit self, today: Int) {
   claim every id, card in old @cards {
     is_due = card.place is :wash(back_on) and back_on <= today
-    if is_due { @cards[id].place is :pile | :gone } else { @cards[id] == card }
+    home = if card.hat.size == 1 { Place.gone } else { Place.pile }
+    if is_due { @cards[id].place == home } else { @cards[id] == card }
   }
 
   for edit card in @cards {

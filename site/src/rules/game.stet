@@ -1,7 +1,7 @@
 // A season in play. It changes only through `Game.play`.
 import json { Json }
 import random { Rng }
-import ./deck { Deck, Slot, hand_size, obeys_the_wash }
+import ./deck { Card, Deck, Slot, hand_size, obeys_the_wash }
 import ./fees { Fee, fee_for }
 import ./hats { Folk, Hat }
 import ./season { Day, DayNumber, Season, last_day }
@@ -60,6 +60,11 @@ pub type Game {
 spec fn profit(entry: Entry) -> Int { entry.earned - entry.spent }
 
 pub fn Game.new(season: Season) -> Game {
+  claim identical(result.season, season)
+  claim result.day == 0 and result.phase is :trading and result.till == opening_float
+  claim result.deck.cards.size == season.stock.size
+  claim every id, card in result.deck.cards { card.hat == season.stock[id] and card.is_clean() }
+
   var deck = Deck()
   for hat in season.stock { deck.add(hat) }
   var rng = random.stream(season.number, 1)
@@ -99,6 +104,9 @@ pub fn Game.play(edit self, move: Move) {
   claim if fails { identical(self, old self) }
   claim @day == old @day + (if is_new_day { 1 } else { 0 })
 
+  // No move changes who will come or what will be for sale, so a forecast stays true.
+  claim identical(@season, old @season)
+
   // A waiting customer takes any hat of their size, and no other. It's then worn.
   claim if move is :rent(slot, customer) { succeeds == (old self).is_a_fit(slot, customer) }
   claim every id, card in old @deck.cards {
@@ -117,6 +125,32 @@ pub fn Game.play(edit self, move: Move) {
       :wash(_) => now == card.place
       else => true
     }
+  }
+
+  // A clean hat stays clean, and stays in the deck, unless the player picks that very hat.
+  claim every id, card in old @deck.cards {
+    now = @deck.cards[id]
+    if succeeds and card.is_clean() {
+      match move {
+        :rent(slot, _) if card.place == :hand(slot) => now.place is :worn
+        :wash(picked) if picked == id => now.place == :wash(@day + card.hat.wool.nights)
+        :unravel(picked) if picked == id => now.place is :gone
+        else => now.is_clean()
+      }
+    }
+  }
+
+  // A hat comes out of the wash clean, and only a pom-pom is thrown away.
+  claim every id, card in old @deck.cards {
+    now = @deck.cards[id]
+    if card.place is :wash(_) and now.place is not :wash(_) { now.is_clean() == (now.hat.size > 0) }
+  }
+
+  // Only a purchase adds to the deck, and it adds just the hat that was offered.
+  claim if succeeds and move is :buy(offer) {
+    @deck.cards == old @deck.cards + [Card { hat: (old self).today().offers[offer], place: :pile }]
+  } else {
+    @deck.cards.size == old @deck.cards.size
   }
 
   match (@phase, move) {
