@@ -37,6 +37,10 @@ spec fn may_become(before: Card, after: Card) -> Bool {
 
 pub spec fn Card.is_clean(self) -> Bool { @place is :pile | :hand(_) | :aside }
 
+pub spec fn Deck.has_a_card_at(self, place: Place) -> Bool {
+  any card in @cards { card.place == place }
+}
+
 pub fn Deck.new() -> Deck { Deck {} }
 
 pub fn Deck.id_in(self, slot: Slot) -> Size? {
@@ -46,6 +50,8 @@ pub fn Deck.id_in(self, slot: Slot) -> Size? {
 pub fn Deck.hat_in(self, slot: Slot) -> Hat? { @cards[try @id_in(slot)].hat }
 
 pub fn Deck.hats_at(self, place: Place) -> List<Hat> {
+  claim result.is_empty() == not @has_a_card_at(place)
+
   @cards.filter(card => card.place == place).map(card => card.hat)
 }
 

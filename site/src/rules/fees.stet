@@ -10,6 +10,14 @@ pub fn Fee.total(self) -> Int { @wool + @party + @tricks }
 pub fn fee_for(hat: Hat, party: Folk?, deck: Deck) -> Fee {
   claim result.total() >= hat.wool.fee
 
+  // The advice counts on the wool's fee, twice over at a party. Tricks can only add to that.
+  claim result.wool == hat.wool.fee and result.tricks >= 0
+  claim if party is some(host) and host.size == hat.size {
+    result.party == hat.wool.fee
+  } else {
+    result.party == 0
+  }
+
   earlier = deck.hats_at(:worn)
   own_trick = match hat.style {
     :beret => earlier.size

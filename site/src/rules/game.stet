@@ -87,13 +87,21 @@ fn Game.has_misfit_in(self, slot: Slot) -> Bool {
   @deck.hat_in(slot) is some(hat) and @taker(hat) is none
 }
 
-pub fn Game.misfit_count(self) -> Int { deck.slots.count(slot => @has_misfit_in(slot)) }
+pub fn Game.misfit_count(self) -> Int {
+  claim (result != 0) == @has_a_misfit()
+
+  deck.slots.count(slot => @has_misfit_in(slot))
+}
 
 pub fn Game.rummage_cost(self) -> Int {
+  claim result == @price_of_rummage()
+
   if @deck.hats_at(:worn).any(hat => hat.style is :deerstalker) { 0 } else { rummage_price }
 }
 
 pub fn Game.allows(self, move: Move) -> Bool {
+  claim result == @is_legal(move)
+
   var trial = copy self
   trial.play(move) catch _ { return false }
   true
@@ -101,6 +109,7 @@ pub fn Game.allows(self, move: Move) -> Bool {
 
 pub fn Game.play(edit self, move: Move) {
   spec is_new_day = succeeds and move is :open
+  claim succeeds == (old self).is_legal(move)
   claim if fails { identical(self, old self) }
   claim @day == old @day + (if is_new_day { 1 } else { 0 })
 
@@ -112,6 +121,19 @@ pub fn Game.play(edit self, move: Move) {
   claim every id, card in old @deck.cards {
     if succeeds and move is :rent(slot, _) and card.place == :hand(slot) {
       @deck.cards[id].place is :worn
+    }
+  }
+
+  // A customer has a hat only by renting it, so nobody pays twice.
+  claim every position, customer in @queue {
+    if is_new_day {
+      customer.rental is none
+    } else if succeeds and move is :rent(slot, served) and served == position {
+      customer.rental is some(rental)
+        and rental.hat == (old self).deck.hat_in(slot)
+        and rental.fee == @till - old @till
+    } else {
+      customer == (old @queue)[position]
     }
   }
 
@@ -153,6 +175,17 @@ pub fn Game.play(edit self, move: Move) {
     @deck.cards.size == old @deck.cards.size
   }
 
+  // Each offer can be bought once, on its own night.
+  claim if succeeds {
+    match move {
+      :buy(offer) => @bought == old @bought + [offer]
+      :open => @bought.is_empty()
+      else => @bought == old @bought
+    }
+  }
+
+  claim if succeeds { @till == old @till + (old self).proceeds_of(move) }
+
   match (@phase, move) {
     (:trading, :rent(slot, customer)) => @rent(slot, customer)
     (:trading, :rummage) => @rummage()
@@ -163,6 +196,52 @@ pub fn Game.play(edit self, move: Move) {
     (:evening, :open) => @start_next_day()
     else => fail Refusal.wrong_time
   }
+}
+
+// The moves that the rules allow. `play` accepts all of these, and no others.
+pub spec fn Game.is_legal(self, move: Move) -> Bool {
+  match move {
+    :rent(slot, customer) => @is_a_fit(slot, customer)
+    :rummage => @phase is :trading and @can_rummage()
+    :close => @phase is :trading
+    :buy(offer) =>
+      @phase is :evening and @is_for_sale(offer) and @till >= @today().offers[offer].price()
+    :wash(id) => @phase is :evening and @deck.is_in_pile(id) and @till >= soap_price
+    :unravel(id) => @phase is :evening and @deck.is_in_pile(id)
+    :open => @phase is :evening
+  }
+}
+
+// What a legal move adds to the till.
+spec fn Game.proceeds_of(self, move: Move) -> Int {
+  match move {
+    :rent(slot, _) => if @deck.hat_in(slot) is some(hat) { @fee(hat).total() } else { 0 }
+    :rummage => -@price_of_rummage()
+    :buy(offer) => -@today().offers[offer].price()
+    :wash(_) => -soap_price
+    :close | :unravel(_) | :open => 0
+  }
+}
+
+spec fn Game.is_for_sale(self, offer: Int) -> Bool {
+  0 <= offer < @today().offers.size and not @bought.has(offer)
+}
+
+spec fn Game.can_rummage(self) -> Bool {
+  @has_a_misfit() and @deck.has_a_card_at(:pile) and @till >= @price_of_rummage()
+}
+
+spec fn Game.price_of_rummage(self) -> Int {
+  is_free = any card in @deck.cards { card.place is :worn and card.hat.style is :deerstalker }
+  if is_free { 0 } else { rummage_price }
+}
+
+spec fn Game.has_a_misfit(self) -> Bool {
+  any card in @deck.cards { card.place is :hand(_) and not @is_wanted(card.hat) }
+}
+
+spec fn Game.is_wanted(self, hat: Hat) -> Bool {
+  any customer in @queue { customer.rental is none and customer.folk.size == hat.size }
 }
 
 spec fn Game.is_a_fit(self, slot: Slot, position: Int) -> Bool {
