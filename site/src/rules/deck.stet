@@ -41,6 +41,10 @@ pub spec fn Deck.has_a_card_at(self, place: Place) -> Bool {
   any card in @cards { card.place == place }
 }
 
+pub spec fn Deck.is_dealt(self) -> Bool {
+  not @has_a_card_at(:pile) or every slot: Slot { @has_a_card_at(:hand(slot)) }
+}
+
 pub fn Deck.new() -> Deck { Deck {} }
 
 pub fn Deck.id_in(self, slot: Slot) -> Size? {
@@ -69,12 +73,17 @@ pub fn Deck.add(edit self, hat: Hat) {
 
 // Fills the hand's empty slots. Drawing at random comes to the same as shuffling the pile first.
 pub fn Deck.deal(edit self, edit rng: Rng) {
+  claim @is_dealt()
   claim every id, card in old @cards {
     is_drawn = card.place is :pile and @cards[id].place is :hand(_)
     @cards[id].hat == card.hat and (is_drawn or @cards[id].place == card.place)
   }
 
   for slot in 0..hand_size {
+    invariant if @has_a_card_at(:pile) {
+      every filled: Slot { filled >= slot or @has_a_card_at(:hand(filled)) }
+    }
+
     if @id_in(slot) is none and @pick_from_pile(edit rng) is some(id) {
       @cards[id].place = :hand(slot)
     }
@@ -82,7 +91,7 @@ pub fn Deck.deal(edit self, edit rng: Rng) {
 }
 
 fn Deck.pick_from_pile(self, edit rng: Rng) -> Size? {
-  claim if result is some(id) { @is_in_pile(id) }
+  claim if result is some(id) { @is_in_pile(id) } else { not @has_a_card_at(:pile) }
 
   var ids = List<Size>()
   for id, card in @cards {

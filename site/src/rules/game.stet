@@ -55,6 +55,16 @@ pub type Game {
   claim every position, customer in @queue {
     customer.folk == @season.days[@day].visitors[position]
   }
+  // By day, the hand is only short of five if the pile has run out.
+  claim if @phase is :trading { @deck.is_dealt() }
+  // No hat is out after closing time, or is left in the wash once it's due.
+  claim every card in @deck.cards {
+    match card.place {
+      :hand(_) | :aside | :worn => @phase is :trading
+      :wash(back_on) => @day < back_on <= @day + card.hat.wool.nights
+      :pile | :gone => true
+    }
+  }
   claim every method { obeys_the_wash(old @deck.cards, @deck.cards) }
 
 spec fn profit(entry: Entry) -> Int { entry.earned - entry.spent }
@@ -162,6 +172,17 @@ pub fn Game.play(edit self, move: Move) {
     }
   }
 
+  // Until closing time, a hat stays in its slot unless it's rented, or fits nobody in a rummage.
+  claim every id, card in old @deck.cards {
+    if card.place is :hand(slot) and @deck.cards[id].place != card.place {
+      match move {
+        :rent(picked, _) => picked == slot
+        :rummage => not @is_wanted(card.hat)
+        else => move is :close
+      }
+    }
+  }
+
   // A hat comes out of the wash clean, and only a pom-pom is thrown away.
   claim every id, card in old @deck.cards {
     now = @deck.cards[id]
@@ -232,6 +253,8 @@ spec fn Game.can_rummage(self) -> Bool {
 }
 
 spec fn Game.price_of_rummage(self) -> Int {
+  opaque
+
   is_free = any card in @deck.cards { card.place is :worn and card.hat.style is :deerstalker }
   if is_free { 0 } else { rummage_price }
 }
@@ -267,13 +290,33 @@ fn Game.rent(edit self, slot: Slot, position: Int) {
 
 // Swaps the hats that fit nobody for others from the pile, as far as the pile goes.
 fn Game.rummage(edit self) {
+  proved require @phase is :trading
+  claim succeeds == (old self).can_rummage()
+  claim if fails {
+    identical(self, old self)
+  } else {
+    @till == old @till - (old self).price_of_rummage()
+  }
+
+  claim @has_only_swapped_misfits(old @deck.cards)
+
   if @misfit_count() == 0 or @deck.hats_at(:pile).is_empty() { fail Refusal.not_there }
   @pay(@rummage_cost())
   for slot in 0..hand_size {
+    invariant @has_only_swapped_misfits(old @deck.cards)
+
     if @has_misfit_in(slot) and not @deck.hats_at(:pile).is_empty() {
       @deck.set_aside(slot)
       @deck.deal(edit @rng)
     }
+  }
+}
+
+spec fn Game.has_only_swapped_misfits(self, before: [Card]) -> Bool {
+  @deck.cards.size == before.size and every id, was in before {
+    now = @deck.cards[id]
+    is_kept = not was.is_clean() or (was.place is :hand(_) and @is_wanted(was.hat))
+    now.hat == was.hat and (if is_kept { now.place == was.place } else { now.is_clean() })
   }
 }
 
@@ -283,6 +326,8 @@ fn Game.close(edit self) {
 }
 
 fn Game.buy(edit self, offer: Int) {
+  proved require @phase is :evening
+
   hat = @today().offers.get(offer) else fail Refusal.not_there
   if @bought.has(offer) { fail Refusal.not_there }
   @pay(hat.price())
@@ -308,6 +353,8 @@ fn Game.pay(edit self, price: Int) {
 }
 
 fn Game.start_next_day(edit self) {
+  proved require @phase is :evening
+
   @past_entries.push(replace(edit @entry, Entry {}))
   @phase = :trading
   @day += 1
