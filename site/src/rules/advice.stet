@@ -5,6 +5,7 @@ import ./game { Game }
 import ./hats { Hat }
 import ./route { Stop, best_route, can_follow, worth }
 import ./season { Day, forecast_days, last_day }
+import ./sound_plan { can_make, is_part_of }
 
 pub data Advice { hat: Hat, route: List<Stop> }
 
@@ -27,6 +28,12 @@ pub fn outlook_for(game: Game) -> Outlook {
   claim every advice in result.offers {
     route.total_gain(advice.route)
       == route.most_to_gain(advice.hat.size, advice.hat.wool, game.day, result.unmet)
+  }
+
+  // The shop's own hats shrink too, and each starts from where it is tonight.
+  claim result.routes.size == game.deck.cards.size
+  claim every id, card in game.deck.cards {
+    can_make(card, result.routes[id], game.day, forecast(game))
   }
 
   var unmet = forecast(game)
@@ -52,17 +59,16 @@ pub fn Outlook.to_wash(self, today: Int) -> List<Int> {
   List.filled_by(@routes.size, id => Int(id)).filter(id => @routes[id].first()?.day == today)
 }
 
-// Nobody is made up: each visitor and party in `part` is really there on that day.
-spec fn is_part_of(part: [Day], whole: [Day]) -> Bool {
-  part.size <= whole.size and every day in 0..part.size {
-    part[day].party == whole[day].party and every folk: hats.Folk {
-      if part[day].visitors.has(folk) { whole[day].visitors.has(folk) }
-    }
-  }
-}
-
 // The season up to the end of the forecast, without the visitors who have been and gone.
 fn forecast(game: Game) -> List<Day> {
+  claim result.size == min(game.day + 1 + forecast_days, game.season.days.size)
+  claim every number, day in result {
+    real = game.season.days[number]
+    is_over = number <= game.day
+    day.party == real.party
+      and (if is_over { day.visitors.is_empty() } else { day.visitors == real.visitors })
+  }
+
   known_days = min(game.day + forecast_days, last_day) + 1
   List.filled_by(known_days, number => {
     day = game.season.days[number]
@@ -72,11 +78,17 @@ fn forecast(game: Game) -> List<Day> {
 
 fn route_cards(game: Game, edit unmet: List<Day>) -> List<List<Stop>> {
   claim is_part_of(unmet, old unmet)
+  claim result.size == game.deck.cards.size
+  claim every id, card in game.deck.cards { can_make(card, result[id], game.day, old unmet) }
 
   cards = game.deck.cards
   var routes = List.filled(cards.size, List<Stop>())
   for id in choosing_order(game) {
+    invariant is_part_of(unmet, old unmet)
+    invariant every other, card in cards { can_make(card, routes[other], game.day, old unmet) }
+
     routes[id] = route_of(cards[id], game.day, unmet)
+    prove can_make(cards[id], routes[id], game.day, old unmet)
     for stop in routes[id] { cross_off(stop, edit unmet) }
   }
 
@@ -93,6 +105,8 @@ fn choosing_order(game: Game) -> List<Size> {
 }
 
 fn route_of(card: Card, today: Size, days: [Day]) -> List<Stop> {
+  claim can_make(card, result, today, days)
+
   match card.place {
     :gone => []
     :wash(back_on) => best_route(card.hat.size - 1, card.hat.wool, back_on, days)

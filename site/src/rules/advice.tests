@@ -1,3 +1,4 @@
+import ./game { Move }
 import ./samples { game_with, rent_out }
 import ./season { Season, SeasonNumber }
 
@@ -30,6 +31,22 @@ test "a hat in the wash is counted at the size, and from the day, that it comes 
   expect outlook.routes == [[Stop { day: 2, size: 6, gain: 5 }]]
   expect outlook.unmet.map(day => day.visitors)
     == [[], [:giant, :troll], [:giant], [], [], [], [], []]
+}
+
+test "a hat that went in the wash last night has only the rest of its time to serve" {
+  troll = Day { visitors: [:troll] }
+  var game = first_evening([giant_hat], [troll, troll, troll])
+  for move in [Move.wash(0), :open, :close] { game.play(move) }
+  expect outlook_for(game).routes == [[Stop { day: 2, size: 6, gain: 5 }]]
+}
+
+test "an unraveled hat leaves its visitors to the offers" {
+  giant = Day { visitors: [:giant], offers: [giant_hat] }
+  var game = first_evening([giant_hat], [giant, giant])
+  expect outlook_for(game).offers[0].route.is_empty()
+  game.play(:unravel(0))
+  expect outlook_for(game).routes[0].is_empty()
+  expect outlook_for(game).offers[0].route == [Stop { day: 1, size: 7, gain: 5 }]
 }
 
 test "a hat that's bought keeps its advised route, and upsets no other" (number: SeasonNumber) {

@@ -51,7 +51,7 @@ pub spec fn can_follow(route: [Stop], size: Int, wool: Wool, from: Int, days: [D
   }
 }
 
-spec fn fair_gain(day: Day, size: Int, wool: Wool) -> Int {
+pub spec fn fair_gain(day: Day, size: Int, wool: Wool) -> Int {
   is_wanted = any folk in day.visitors { folk.size == size }
   is_for_party = day.party is some(host) and host.size == size
 
