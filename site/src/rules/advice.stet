@@ -2,10 +2,10 @@
 // then judged by the visitors who are left.
 import ./deck { Card }
 import ./game { Game }
-import ./hats { Hat }
+import ./hats { Folk, Hat }
 import ./route { Stop, best_route, can_follow, worth }
 import ./season { Day, forecast_days, last_day }
-import ./sound_plan { can_make, is_part_of }
+import ./sound_plan { can_make, coming, is_part_of, is_shared_out, served_by }
 
 pub data Advice { hat: Hat, route: List<Stop> }
 
@@ -34,6 +34,17 @@ pub fn outlook_for(game: Game) -> Outlook {
   claim result.routes.size == game.deck.cards.size
   claim every id, card in game.deck.cards {
     can_make(card, result.routes[id], game.day, forecast(game))
+  }
+
+  // `unmet` is just the forecast, less those whom the routes serve.
+  claim is_shared_out(forecast(game), result.routes, result.unmet)
+
+  // No visitor is planned for twice, and nor is one who has already been and gone.
+  claim every day in 0..result.unmet.size {
+    every folk: Folk {
+      to_come = if day > game.day { coming(game.season.days, day, folk) } else { 0 }
+      result.routes.sum(route => served_by(route, day, folk)) <= to_come
+    }
   }
 
   var unmet = forecast(game)
@@ -80,16 +91,20 @@ fn route_cards(game: Game, edit unmet: List<Day>) -> List<List<Stop>> {
   claim is_part_of(unmet, old unmet)
   claim result.size == game.deck.cards.size
   claim every id, card in game.deck.cards { can_make(card, result[id], game.day, old unmet) }
+  claim is_shared_out(old unmet, result, unmet)
 
   cards = game.deck.cards
   var routes = List.filled(cards.size, List<Stop>())
-  for id in choosing_order(game) {
+  order = choosing_order(game)
+  for turn, id in order {
+    invariant every later in turn..order.size { routes[order[later]].is_empty() }
+    invariant is_shared_out(old unmet, routes, unmet)
     invariant is_part_of(unmet, old unmet)
     invariant every other, card in cards { can_make(card, routes[other], game.day, old unmet) }
 
     routes[id] = route_of(cards[id], game.day, unmet)
     prove can_make(cards[id], routes[id], game.day, old unmet)
-    for stop in routes[id] { cross_off(stop, edit unmet) }
+    cross_off_route(routes[id], edit unmet)
   }
 
   routes
@@ -98,6 +113,9 @@ fn route_cards(game: Game, edit unmet: List<Day>) -> List<List<Stop>> {
 // The dearest wools choose first, and then the smallest hats, which have the fewest chances.
 // Tonight's purchases come last, so that each keeps the route that it was sold with.
 fn choosing_order(game: Game) -> List<Size> {
+  claim result.size == game.deck.cards.size and result.all_distinct(id => id)
+  claim every id in result { id < game.deck.cards.size }
+
   cards = game.deck.cards
   var ids: List<Size> = List.filled_by(cards.size, id => id)
   ids[..cards.size - game.bought.size].sort_by(id => (-cards[id].hat.wool.fee, cards[id].hat.size))
@@ -106,6 +124,7 @@ fn choosing_order(game: Game) -> List<Size> {
 
 fn route_of(card: Card, today: Size, days: [Day]) -> List<Stop> {
   claim can_make(card, result, today, days)
+  claim every stop in result { rents_if_wanted(stop, days) }
 
   match card.place {
     :gone => []
@@ -114,8 +133,41 @@ fn route_of(card: Card, today: Size, days: [Day]) -> List<Stop> {
   }
 }
 
-fn cross_off(stop: Stop, edit unmet: List<Day>) {
+// Crossing off goes by size alone, so it relies on a hat never being washed clean while it's
+// wanted.
+spec fn rents_if_wanted(stop: Stop, days: [Day]) -> Bool {
+  0 <= stop.day < days.size and every folk: Folk {
+    if folk.size == stop.size { (stop.gain > 0) == (coming(days, stop.day, folk) > 0) }
+  }
+}
+
+fn cross_off_route(stops: [Stop], edit unmet: List<Day>) {
+  proved require stops.all_distinct(stop => stop.day)
+  proved require every stop in stops { rents_if_wanted(stop, unmet) }
   claim is_part_of(unmet, old unmet)
+  claim is_left_by(stops, old unmet, unmet)
+
+  for done, stop in stops {
+    invariant is_part_of(unmet, old unmet)
+    invariant is_left_by(stops[..done], old unmet, unmet)
+    invariant every later in done..stops.size { rents_if_wanted(stops[later], unmet) }
+
+    cross_off(stop, edit unmet)
+  }
+}
+
+spec fn is_left_by(stops: [Stop], before: [Day], after: [Day]) -> Bool {
+  after.size == before.size and every day in 0..before.size {
+    every folk: Folk {
+      coming(after, day, folk) == coming(before, day, folk) - served_by(stops, day, folk)
+    }
+  }
+}
+
+fn cross_off(stop: Stop, edit unmet: List<Day>) {
+  proved require rents_if_wanted(stop, unmet)
+  claim is_part_of(unmet, old unmet)
+  claim is_left_by([stop], old unmet, unmet)
 
   position = unmet[stop.day].visitors.find_where(folk => folk.size == stop.size) else return
   unmet[stop.day].visitors.remove(position)

@@ -49,6 +49,14 @@ test "an unraveled hat leaves its visitors to the offers" {
   expect outlook_for(game).offers[0].route == [Stop { day: 1, size: 7, gain: 5 }]
 }
 
+test "each visitor gets one hat, and the rest are left over" {
+  (hats, planned, left) = each((1, 1, 2), (3, 3, 0), (5, 3, 0))
+  giants = Day { visitors: [:giant, :giant, :giant] }
+  outlook = outlook_for(first_evening(List.filled(hats, giant_hat), [giants, giants]))
+  expect outlook.routes.sum(route => route.size) == planned
+  expect outlook.unmet[1].visitors.size == left
+}
+
 test "a hat that's bought keeps its advised route, and upsets no other" (number: SeasonNumber) {
   var game = Game(Season(number))
   game.play(:close)

@@ -42,3 +42,22 @@ pub spec fn can_make(card: Card, route: [Stop], today: Int, days: [Day]) -> Bool
       and (stop.gain == -soap_price or stop.gain == fair_gain(days[stop.day], stop.size, wool))
   }
 }
+
+// The number of this folk that a route serves on this day.
+pub spec fn served_by(route: [Stop], day: Int, folk: Folk) -> Int {
+  route.count(stop => stop.day == day and stop.size == folk.size and stop.gain > 0)
+}
+
+pub spec fn coming(days: [Day], day: Int, folk: Folk) -> Int {
+  days[day].visitors.count(visitor => visitor == folk)
+}
+
+// Each visitor in the forecast is either served by just one of the routes, or is left in `unmet`.
+pub spec fn is_shared_out(forecast: [Day], routes: [List<Stop>], unmet: [Day]) -> Bool {
+  unmet.size == forecast.size and every day in 0..forecast.size {
+    every folk: Folk {
+      served = routes.sum(route => served_by(route, day, folk))
+      coming(forecast, day, folk) == served + coming(unmet, day, folk)
+    }
+  }
+}
