@@ -5,7 +5,9 @@ import ./game { Game }
 import ./hats { Folk, Hat }
 import ./route { Stop, best_route, can_follow, worth }
 import ./season { Day, forecast_days, last_day }
-import ./sound_plan { can_make, coming, is_part_of, is_shared_out, served_by }
+import ./sound_plan {
+  can_make, cannot_do_better, coming, is_left_by, most_for, is_part_of, is_shared_out, served_by,
+}
 
 pub data Advice { hat: Hat, route: List<Stop> }
 
@@ -34,6 +36,7 @@ pub fn outlook_for(game: Game) -> Outlook {
   claim result.routes.size == game.deck.cards.size
   claim every id, card in game.deck.cards {
     can_make(card, result.routes[id], game.day, forecast(game))
+      and cannot_do_better(card, result.routes[id], game.day, result.unmet)
   }
 
   // `unmet` is just the forecast, less those whom the routes serve.
@@ -91,6 +94,7 @@ fn route_cards(game: Game, edit unmet: List<Day>) -> List<List<Stop>> {
   claim is_part_of(unmet, old unmet)
   claim result.size == game.deck.cards.size
   claim every id, card in game.deck.cards { can_make(card, result[id], game.day, old unmet) }
+  claim every id, card in game.deck.cards { cannot_do_better(card, result[id], game.day, unmet) }
   claim is_shared_out(old unmet, result, unmet)
 
   cards = game.deck.cards
@@ -100,11 +104,22 @@ fn route_cards(game: Game, edit unmet: List<Day>) -> List<List<Stop>> {
     invariant every later in turn..order.size { routes[order[later]].is_empty() }
     invariant is_shared_out(old unmet, routes, unmet)
     invariant is_part_of(unmet, old unmet)
+    invariant every earlier in order[..turn] {
+      cannot_do_better(cards[earlier], routes[earlier], game.day, unmet)
+    }
+
     invariant every other, card in cards { can_make(card, routes[other], game.day, old unmet) }
 
     routes[id] = route_of(cards[id], game.day, unmet)
     prove can_make(cards[id], routes[id], game.day, old unmet)
+    spec before = unmet
     cross_off_route(routes[id], edit unmet)
+    proof sound_plan.is_best_once_chosen(cards[id], routes[id], game.day, before, unmet)
+    prove every earlier in order[..turn] {
+      cannot_do_better(cards[earlier], routes[earlier], game.day, unmet)
+    } by {
+      sound_plan.stays_best(cards[earlier], routes[earlier], game.day, before, unmet)
+    }
   }
 
   routes
@@ -114,7 +129,7 @@ fn route_cards(game: Game, edit unmet: List<Day>) -> List<List<Stop>> {
 // Tonight's purchases come last, so that each keeps the route that it was sold with.
 fn choosing_order(game: Game) -> List<Size> {
   claim result.size == game.deck.cards.size and result.all_distinct(id => id)
-  claim every id in result { id < game.deck.cards.size }
+  claim every id: Size { result.has(id) == (id < game.deck.cards.size) }
 
   cards = game.deck.cards
   var ids: List<Size> = List.filled_by(cards.size, id => id)
@@ -124,6 +139,7 @@ fn choosing_order(game: Game) -> List<Size> {
 
 fn route_of(card: Card, today: Size, days: [Day]) -> List<Stop> {
   claim can_make(card, result, today, days)
+  claim route.total_gain(result) == most_for(card, today, days)
   claim every stop in result { rents_if_wanted(stop, days) }
 
   match card.place {
@@ -153,14 +169,6 @@ fn cross_off_route(stops: [Stop], edit unmet: List<Day>) {
     invariant every later in done..stops.size { rents_if_wanted(stops[later], unmet) }
 
     cross_off(stop, edit unmet)
-  }
-}
-
-spec fn is_left_by(stops: [Stop], before: [Day], after: [Day]) -> Bool {
-  after.size == before.size and every day in 0..before.size {
-    every folk: Folk {
-      coming(after, day, folk) == coming(before, day, folk) - served_by(stops, day, folk)
-    }
   }
 }
 

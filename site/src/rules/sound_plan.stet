@@ -2,8 +2,8 @@
 // the plan, so that one slip can't change both.
 import ./deck { Card }
 import ./game { soap_price }
-import ./hats { Folk }
-import ./route { Stop, fair_gain }
+import ./hats { Folk, Wool }
+import ./route { Stop, fair_gain, most_to_gain, total_gain }
 import ./season { Day }
 
 // Nobody is made up: each visitor and party in `part` is really there on that day.
@@ -52,6 +52,15 @@ pub spec fn coming(days: [Day], day: Int, folk: Folk) -> Int {
   days[day].visitors.count(visitor => visitor == folk)
 }
 
+// `after` is `before` without the visitors that these stops serve.
+pub spec fn is_left_by(stops: [Stop], before: [Day], after: [Day]) -> Bool {
+  after.size == before.size and every day in 0..before.size {
+    every folk: Folk {
+      coming(after, day, folk) == coming(before, day, folk) - served_by(stops, day, folk)
+    }
+  }
+}
+
 // Each visitor in the forecast is either served by just one of the routes, or is left in `unmet`.
 pub spec fn is_shared_out(forecast: [Day], routes: [List<Stop>], unmet: [Day]) -> Bool {
   unmet.size == forecast.size and every day in 0..forecast.size {
@@ -59,5 +68,71 @@ pub spec fn is_shared_out(forecast: [Day], routes: [List<Stop>], unmet: [Day]) -
       served = routes.sum(route => served_by(route, day, folk))
       coming(forecast, day, folk) == served + coming(unmet, day, folk)
     }
+  }
+}
+
+// The card couldn't gain more from any choice among its own visitors and those who are left over.
+pub spec fn cannot_do_better(card: Card, route: [Stop], today: Int, unmet: [Day]) -> Bool {
+  every choice: List<Day> {
+    if is_open_to(route, choice, unmet) { most_for(card, today, choice) <= total_gain(route) }
+  }
+}
+
+pub spec fn most_for(card: Card, today: Int, days: [Day]) -> Int {
+  most_to_gain(size_when_dry(card), card.hat.wool, day_when_dry(card, today), days)
+}
+
+// Nobody in `choice` would have to be taken from another hat.
+spec fn is_open_to(route: [Stop], choice: [Day], unmet: [Day]) -> Bool {
+  choice.size == unmet.size and every day in 0..choice.size {
+    choice[day].party == unmet[day].party and every folk: Folk {
+      if choice[day].visitors.has(folk) {
+        unmet[day].visitors.has(folk) or served_by(route, day, folk) > 0
+      }
+    }
+  }
+}
+
+// A route that was the best for `before` can't be bettered once its visitors are crossed off.
+pub proof fn is_best_once_chosen(
+  card: Card,
+  route: [Stop],
+  today: Int,
+  before: [Day],
+  after: [Day],
+) {
+  require total_gain(route) == most_for(card, today, before)
+  require is_part_of(after, before) and is_left_by(route, before, after)
+  claim cannot_do_better(card, route, today, after)
+
+  prove every choice: List<Day> {
+    if is_open_to(route, choice, after) { most_for(card, today, choice) <= total_gain(route) }
+  } by {
+    prove is_part_of(choice, before)
+    fewer_visitors_pay_no_more(
+      size_when_dry(card),
+      card.hat.wool,
+      day_when_dry(card, today),
+      choice,
+      before,
+    )
+  }
+}
+
+proof fn fewer_visitors_pay_no_more(size: Int, wool: Wool, from: Int, part: [Day], whole: [Day]) {
+  require part.size == whole.size and is_part_of(part, whole)
+  claim most_to_gain(size, wool, from, part) <= most_to_gain(size, wool, from, whole)
+  decreases part.size - from
+
+  if size > 0 and 0 <= from < part.size {
+    fewer_visitors_pay_no_more(size, wool, from + 1, part, whole)
+    fewer_visitors_pay_no_more(size - 1, wool, from + wool.nights, part, whole)
+  }
+}
+
+pub proof fn stays_best(card: Card, route: [Stop], today: Int, before: [Day], after: [Day]) {
+  require after.size == before.size and is_part_of(after, before)
+  claim if cannot_do_better(card, route, today, before) {
+    cannot_do_better(card, route, today, after)
   }
 }
