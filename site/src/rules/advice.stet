@@ -1,7 +1,7 @@
 // The evening's advice. The shop's own hats are matched with the forecast first, and each offer is
 // then judged by the visitors who are left.
 import ./deck { Card }
-import ./game { Game }
+import ./game { Game, soap_price }
 import ./hats { Folk, Hat }
 import ./route { Stop, best_route, can_follow, worth }
 import ./season { Day, forecast_days, last_day }
@@ -11,7 +11,13 @@ import ./sound_plan {
 
 pub data Advice { hat: Hat, route: List<Stop> }
 
-pub fn Advice.profit(self) -> Int { worth(@route) - @hat.price() }
+pub fn Advice.profit(self) -> Int {
+  claim result == @net_gain()
+
+  worth(@route) - @hat.price()
+}
+
+spec fn Advice.net_gain(self) -> Int { route.total_gain(@route) - @hat.price() }
 
 pub data Outlook {
   routes: List<List<Stop>>,  // A route for each card of the deck.
@@ -50,6 +56,13 @@ pub fn outlook_for(game: Game) -> Outlook {
     }
   }
 
+  // A stop that's planned for tonight is a wash, of a hat that's there on the pile.
+  claim every id, stops in result.routes {
+    if stops is [first, ..] and first.day == game.day {
+      game.deck.is_in_pile(id) and first.gain == -soap_price
+    }
+  }
+
   var unmet = forecast(game)
   routes = route_cards(game, edit unmet)
   offers = game.today().offers.map(hat => advise(hat, game.day, unmet))
@@ -58,8 +71,31 @@ pub fn outlook_for(game: Game) -> Outlook {
 
 // The most profitable offer that the shop can buy, if any of them makes a profit.
 pub fn Outlook.best_buy(self, game: Game) -> Size? {
+  claim if result is some(pick) {
+    pick < @offers.size and game.is_legal(:buy(pick)) and @offers[pick].net_gain() > 0
+  }
+
+  // Nothing else that the shop can buy is better. Of two that tie, it picks the first.
+  claim every offer, advice in @offers {
+    if game.is_legal(:buy(offer)) and advice.net_gain() > 0 {
+      result is some(pick) and (advice.net_gain(), -offer) <= (@offers[pick].net_gain(), -pick)
+    }
+  }
+
   var best: Size? = none, best_profit = 0
   for offer, advice in @offers {
+    invariant if best is some(pick) {
+      pick < offer and best_profit == @offers[pick].net_gain()
+    } else {
+      best_profit == 0
+    }
+
+    invariant every seen in 0..offer {
+      if game.is_legal(:buy(seen)) {
+        (@offers[seen].net_gain(), -seen) <= (best_profit, -(best else 0))
+      }
+    }
+
     if advice.profit() > best_profit and game.allows(:buy(offer)) {
       (best, best_profit) = (offer, advice.profit())
     }
@@ -70,6 +106,11 @@ pub fn Outlook.best_buy(self, game: Game) -> Size? {
 
 // The cards whose routes begin with a wash tonight.
 pub fn Outlook.to_wash(self, today: Int) -> List<Int> {
+  claim result.all_distinct(id => id)
+  claim every id: Int {
+    result.has(id) == (@routes.get(id) is some([first, ..]) and first.day == today)
+  }
+
   List.filled_by(@routes.size, id => Int(id)).filter(id => @routes[id].first()?.day == today)
 }
 

@@ -68,6 +68,39 @@ test "a hat that's bought keeps its advised route, and upsets no other" (number:
   }
 }
 
+test "the best buy is the most profitable offer that the shop can still buy" {
+  // These cost 4, 4, 2, 14 and 3, and the till has 10.
+  offers: List<Hat> = [
+    Hat { size: 2, wool: :merino },
+    Hat { size: 1, wool: :cashmere },
+    Hat { size: 2, wool: :lambswool },
+    Hat { size: 7, wool: :cashmere },
+    Hat { size: 4, wool: :lambswool },
+  ]
+
+  var days = List.filled(5, Day { visitors: [], offers })
+  days[1] = Day { visitors: [:giant, :fox, :doll, :mouse], party: :giant }
+  days[4] = Day { visitors: [:troll] }
+  var game = first_evening([], days)
+  outlook = outlook_for(game)
+  expect outlook.offers.map(advice => advice.profit()) == [1, 4, 1, 10, 0]
+
+  for best in [1, 0] {
+    expect outlook_for(game).best_buy(game) == best
+    game.play(:buy(best))
+  }
+
+  // The other doll's hat is still within reach, but there's no longer a doll for it.
+  expect game.allows(:buy(2)) and outlook_for(game).best_buy(game) is none
+}
+
+test "an offer that only breaks even isn't a best buy" {
+  fox = Day { visitors: [:fox], offers: [Hat { size: 4, wool: :lambswool }] }
+  game = first_evening([], [fox, fox])
+  expect outlook_for(game).offers[0].profit() == 0
+  expect outlook_for(game).best_buy(game) is none
+}
+
 test "the advice knows no more than the forecast shows" {
   (arrival, stops) = each((7, 1), (8, 0))
   var days = List.filled(arrival, Day { visitors: [], offers: [giant_hat] })
