@@ -1,4 +1,6 @@
 import ./game { Move }
+import ./hats { Style, Wool }
+import ./rival
 import ./samples { game_with, rent_out }
 import ./season { Season, SeasonNumber }
 
@@ -66,6 +68,35 @@ test "a hat that's bought keeps its advised route, and upsets no other" (number:
     game.play(:buy(offer))
     expect outlook_for(game).routes == before.routes + [before.offers[offer].route]
   }
+}
+
+test "on every evening of a season, buying or washing as advised upsets no route" (
+  number: SeasonNumber,
+) {
+  var game = Game(Season(number))
+  while game.phase is not :over {
+    move = rival.next_move(game)
+    if move is not :buy(_) | :wash(_) {
+      game.play(move)
+      continue
+    }
+
+    before = outlook_for(game)
+    var promised = copy before.routes
+    if move is :buy(offer) { promised.push(before.offers[offer].route) }
+    if move is :wash(id) { promised[id].remove(0) }
+    game.play(move)
+    expect outlook_for(game).routes == promised
+  }
+}
+
+test "a dearer wool has first choice of the visitors, and then a smaller hat" {
+  fox_hat = Hat { size: 4, wool: :merino }
+  runner_up = each(Hat { size: 4, wool: :lambswool }, Hat { size: 5, wool: :merino })
+  days: List<Day> = [Day { visitors: [] }, Day { visitors: [] }, Day { visitors: [:fox] }]
+  expect outlook_for(first_evening([runner_up], days)).unmet[2].visitors.is_empty()
+  expect outlook_for(first_evening([runner_up, fox_hat], days)).routes
+    == [[], [Stop { day: 2, size: 4, gain: 5 }]]
 }
 
 test "the best buy is the most profitable offer that the shop can still buy" {
@@ -140,4 +171,55 @@ test "following the advice in a real game makes the promised profit, plus any tr
   }
 
   expect game.till == promised + tricks
+}
+
+// With five hats or fewer, every clean one is dealt.
+type Handful = List<(Folk, Wool, Style)> where it.size <= 5
+type Evening = Int where 0 <= it < last_day
+
+test "following the plan for every hat makes the promised takings, and misses just the unmet" (
+  number: SeasonNumber,
+  handful: Handful,
+  evening: Evening,
+) {
+  stock = handful.map(((folk, wool, style)) => Hat { size: folk.size, wool, style })
+  var game = game_with(stock, Season(number).days)
+  while game.day < evening or game.phase is :trading {
+    game.play(if game.phase is :evening { :open } else { rival.next_move(game) })
+  }
+
+  plan = outlook_for(game)
+  var promised = game.till + plan.routes.sum(stops => worth(stops))
+  wash_as_planned(plan, edit game)
+  for day in evening + 1..plan.unmet.size {
+    game.play(:open)
+    promised += rent_as_planned(plan, edit game)
+    missed = game.queue.filter(it => it.rental is none).map(it => it.folk)
+    expect missed == plan.unmet[day].visitors
+    game.play(:close)
+    wash_as_planned(plan, edit game)
+  }
+
+  expect game.till == promised
+}
+
+fn wash_as_planned(plan: Outlook, edit game: Game) {
+  for id, stops in plan.routes {
+    if stops.any(stop => stop.day == game.day and not stop.is_rental()) { game.play(:wash(id)) }
+  }
+}
+
+// Returns what the tricks added, which the plan doesn't count.
+fn rent_as_planned(plan: Outlook, edit game: Game) -> Int {
+  var tricks = 0
+  for id, stops in plan.routes {
+    stop = stops.first_where(it => it.day == game.day and it.is_rental()) else continue
+    card = game.deck.cards[id]
+    :hand(slot) = card.place else panic("it isn't in the hand")
+    expect card.hat.size == stop.size
+    tricks += game.fee(card.hat).tricks
+    game.play(:rent(slot, game.taker(card.hat) else panic("nobody wants it")))
+  }
+
+  tricks
 }
