@@ -9,10 +9,12 @@ pub Diary is Json
 
 pub fn Diary.game(self) -> Game { @replay().0 }
 
+// The number of moves that count. That's all of them, unless the save has one that's refused.
+fn Diary.played(self) -> Size { @replay().1 }
+
 // The game as it was just before the shop last opened. There's none on the first day.
 pub fn Diary.last_night(self) -> Game? {
-  (_, played) = @replay()
-  opening = try @moves[..played].find_last_where(move => move is :open)
+  opening = try @moves[..@played()].find_last_where(move => move is :open)
   Diary { season: @season, moves: @moves[..opening] }.game()
 }
 
@@ -35,10 +37,25 @@ pub fn Diary.play(edit self, move: Move) {
 }
 
 // Only the evening's choices can be taken back, since the others reveal cards or visitors.
-pub fn Diary.can_undo(self) -> Bool { @moves.last() is some(:buy(_) | :wash(_) | :unravel(_)) }
+pub fn Diary.can_undo(self) -> Bool {
+  @moves[..@played()].last() is some(:buy(_) | :wash(_) | :unravel(_))
+}
 
 pub fn Diary.undo(edit self) {
-  if @can_undo() { @moves.pop() }
+  spec played = (old self).played()
+  claim identical(self, Diary { ..old self, moves: @moves })
+  claim if (old self).can_undo() {
+    @moves == (old @moves)[..played - 1]
+  } else {
+    @moves == old @moves
+  }
+
+  // Nobody can see a draw, or the next day of the forecast, and then go back.
+  claim every turn, move in (old @moves)[..played] {
+    if move is :rent(_, _) | :rummage | :close | :open { @moves.get(turn) == move }
+  }
+
+  if @can_undo() { @moves.truncate(@played() - 1) }
 }
 
 pub fn Diary.start_season(edit self, number: SeasonNumber) {

@@ -15,6 +15,17 @@ test "a save with an impossible move goes on from just before it" {
   expect diary.moves == [:close, :wash(0)]
 }
 
+test "in a save that was cut short, Undo takes back the last move that was allowed" {
+  var diary = Diary { moves: [:close, :wash(0), :buy(99), each(Move.open, :unravel(1))] }
+  expect diary.can_undo() and diary.game().till == 9
+  diary.undo()
+  expect diary.moves == [:close] and diary.game().till == 10
+}
+
+test "a move that was refused leaves nothing to undo" {
+  expect not Diary { moves: [:close, :buy(99)] }.can_undo()
+}
+
 test "the best takings are kept from season to season" {
   (earlier, best) = each((4, 10), (50, 50))
   var diary = Diary { best_takings: earlier }
