@@ -18,6 +18,15 @@ pub fn fee_for(hat: Hat, party: Folk?, deck: Deck) -> Fee {
     result.party == 0
   }
 
+  // Each trick does what its card says.
+  spec rented = deck.cards.count(card => card.place is :worn)
+  spec toppers = deck.cards.count(card => card.place is :worn and card.hat.style is :topper)
+  spec washing = deck.cards.count(card => card.place is :wash(_))
+  claim result.tricks
+    == toppers
+      + (if hat.style is :beret { rented } else { 0 })
+      + (if hat.style is :wizard { washing } else { 0 })
+
   earlier = deck.hats_at(:worn)
   own_trick = match hat.style {
     :beret => earlier.size

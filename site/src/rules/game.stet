@@ -49,6 +49,7 @@ pub type Game {
   // The shop is never in debt, and the ledger accounts for every coin.
   claim @till >= 0
   claim @till == opening_float + @past_entries.sum(profit) + profit(@entry)
+  claim @entry.served == @queue.count(customer => customer.rental is not none)
   claim @phase is not :evening or @day < last_day
   // The customers are just those that were forecast.
   claim @queue.size == @season.days[@day].visitors.size
@@ -90,6 +91,12 @@ pub fn Game.fee(self, hat: Hat) -> Fee { fee_for(hat, @today().party, @deck) }
 
 // The first customer who's still waiting for a hat of this size.
 pub fn Game.taker(self, hat: Hat) -> Size? {
+  claim (result is not none) == @is_wanted(hat)
+  claim if result is some(first) {
+    first < @queue.size
+      and every position in 0..=first { @queue[position].wants(hat) == (position == first) }
+  }
+
   @queue.find_where(customer => customer.rental is none and customer.folk.size == hat.size)
 }
 
@@ -122,6 +129,15 @@ pub fn Game.play(edit self, move: Move) {
   claim succeeds == (old self).is_legal(move)
   claim if fails { identical(self, old self) }
   claim @day == old @day + (if is_new_day { 1 } else { 0 })
+
+  // Only closing and opening change the time of day, and only the last closing ends the season.
+  claim if succeeds {
+    match move {
+      :close => @phase == (if @day == last_day { Phase.over } else { Phase.evening })
+      :open => @phase is :trading
+      else => @phase == old @phase
+    }
+  }
 
   // No move changes who will come or what will be for sale, so a forecast stays true.
   claim identical(@season, old @season)
@@ -205,7 +221,15 @@ pub fn Game.play(edit self, move: Move) {
     }
   }
 
+  // The till changes by just the fee or the price, which goes in the right column of today's entry.
   claim if succeeds { @till == old @till + (old self).proceeds_of(move) }
+  claim if is_new_day {
+    @past_entries == old @past_entries + [old @entry] and @entry == Entry {}
+  } else {
+    @past_entries == old @past_entries
+      and @entry.earned == old @entry.earned + max(@till - old @till, 0)
+      and @entry.spent == old @entry.spent + max(old @till - @till, 0)
+  }
 
   match (@phase, move) {
     (:trading, :rent(slot, customer)) => @rent(slot, customer)
@@ -264,8 +288,10 @@ spec fn Game.has_a_misfit(self) -> Bool {
 }
 
 spec fn Game.is_wanted(self, hat: Hat) -> Bool {
-  any customer in @queue { customer.rental is none and customer.folk.size == hat.size }
+  any customer in @queue { customer.wants(hat) }
 }
+
+spec fn Customer.wants(self, hat: Hat) -> Bool { @rental is none and @folk.size == hat.size }
 
 spec fn Game.is_a_fit(self, slot: Slot, position: Int) -> Bool {
   hat = @deck.hat_in(slot) else return false
