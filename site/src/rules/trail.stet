@@ -48,6 +48,12 @@ fn planned(hat: Hat, stops: [Stop]) -> Trail {
 
 // The day and size at each bend. The thread is level while the hat is dry, and slopes in the wash.
 pub fn Trail.bends(self, today: Int) -> List<(Int, Int)> {
+  claim result.size > 2 * @washes.size and result[0].1 == @hat.size
+  claim every earlier, day in @washes {
+    result[2 * earlier + 1] == (day, @hat.size - earlier)
+      and result[2 * earlier + 2] == (day + @hat.wool.nights, @hat.size - earlier - 1)
+  }
+
   var size: Int = @hat.size
   var bends: List<(Int, Int)> = [(min(today, @washes.first() else today), size)]
   for day in @washes {

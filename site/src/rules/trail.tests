@@ -1,0 +1,36 @@
+import ./advice { outlook_for }
+import ./game { Move }
+import ./samples { game_with }
+import ./season { Day }
+
+const fox_hat = Hat { size: 4, wool: :cashmere }
+
+test "the thread of a hat in the wash slopes from the night that it went in" {
+  var game = game_with([fox_hat], [])
+  for move in [Move.close, :wash(0), :open, :close] { game.play(move) }
+  expect trail_for(:card(0), game, outlook_for(game))?.bends(game.day)
+    == [(0, 4), (0, 4), (3, 3), (15, 3)]
+}
+
+test "an offer's thread passes to the hat once it's bought, and goes when that's unraveled" {
+  var days = List.filled(3, Day { visitors: [], offers: [fox_hat] })
+  days.push(Day { visitors: [:gnome] })
+  var game = game_with([], days)
+  game.play(:close)
+  offered = trail_for(:offer(0), game, outlook_for(game)) else panic("it has no thread")
+  expect offered.washes == [0, 3]
+  expect offered.caption == "The advice finds 1 visitor for the size 4 cashmere bobble hat."
+
+  game.play(:buy(0))
+  expect trail_for(:offer(0), game, outlook_for(game)) is none
+  expect trail_for(:card(0), game, outlook_for(game)) == offered
+  game.play(:unravel(0))
+  expect trail_for(:card(0), game, outlook_for(game)) is none
+}
+
+test "only a mouse's hat is said to end as a pom-pom" {
+  (size, fate) = each((1, "shrinks to a pom-pom"), (2, "is back tomorrow as a size 1"))
+  game = game_with([Hat { size, wool: :lambswool }], [])
+  expect trail_for(:hand(0), game, none)?.caption
+    == "Washed tonight, the size {size} lambswool bobble hat {fate}."
+}
