@@ -53,3 +53,18 @@ test "a mouse's hat doesn't survive the wash" {
   deck.fetch_washing(1)
   expect deck.cards[0].place is :gone and deck.cards[0].hat.size == 0
 }
+
+test "every hat in a large pile is about as likely to be dealt" {
+  var pile = Deck(), rng = random.new(1), times = List.filled(20, 0)
+  for _ in 0..20 { pile.add(Hat { size: 4, wool: :merino }) }
+  for _ in 0..2000 {
+    var deck = copy pile
+    deck.deal(edit rng)
+    for id, card in deck.cards {
+      if card.place is :hand(_) { times[id] += 1 }
+    }
+  }
+
+  // Each is due in a quarter of the hands. The margin is five standard deviations.
+  expect times.all(count => 400 < count < 600)
+}

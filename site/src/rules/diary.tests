@@ -40,3 +40,20 @@ test "the best takings are kept from season to season" {
 test "any diary can be saved, read and played" (diary: Diary) {
   expect json.decode<Diary>(json.encode(diary)).game().deck == diary.game().deck
 }
+
+// This was recorded from the first version. If it fails, players' saved games will change too.
+test "a game that was saved earlier still plays out the same" {
+  saved = [
+    `{"season":3,"best_takings":120,"moves":[`,
+    `{"rent":[2,3]},{"rent":[2,1]},{"rent":[2,0]},{"rent":[0,2]},"close",{"buy":2},{"buy":1},`,
+    `"open",{"rent":[1,3]},{"rent":[1,1]},"rummage",{"rent":[0,2]},"close",{"buy":1},`,
+    `"open",{"rent":[0,0]},{"rent":[2,1]},{"rent":[3,3]},"rummage",{"rent":[0,2]},"close",`,
+    `"open",{"rent":[0,2]},{"rent":[0,1]},{"rent":[1,3]},"close",{"buy":3},`,
+    `{"wash":0},{"unravel":3}]}`,
+  ].join("")
+
+  diary = json.decode<Diary>(saved)
+  game = diary.game()
+  expect diary.played() == 29 and diary.best_takings == 120
+  expect game.ledger().map(it => (it.earned, it.spent)) == [(17, 8), (14, 14), (20, 2), (13, 8)]
+}

@@ -53,3 +53,4 @@ pub fn Hat.price(self) -> Int {
 
 expect Hat { size: 7, wool: :lambswool }.price() == 5
 expect Hat { size: 4, wool: :cashmere, style: :wizard }.price() == 12
+expect Style.all.map(style => Hat { size: 3, wool: :merino, style }.price()) == [5, 7, 7, 8, 6]

@@ -23,3 +23,10 @@ test "taking the advice beats buying nothing, and buying blindly" {
 test "Aunt Purl finishes any season" (number: season.SeasonNumber) {
   expect play_season(Season(number)).ledger().size == 15
 }
+
+// These were recorded from the first version. They depend on the seasons, the draws, the prices and
+// the advice, and a change to any but the last also changes what a saved game means.
+test "a season's score to beat stays the same" {
+  (number, takings) = each((1, 267), (2, 286), (77, 309), (9999, 293))
+  expect play_season(Season(number)).till == takings
+}

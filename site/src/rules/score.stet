@@ -19,6 +19,10 @@ pub fn rank(takings: Int, rivals_takings: Int) -> Literal {
 }
 
 expect rank(220, 200) == "Hatter by Royal Appointment"
+expect rank(219, 200) == "Master Milliner"
 expect rank(200, 200) == "Master Milliner"
 expect rank(199, 200) == "Talk of the Town"
+expect rank(160, 200) == "Talk of the Town"
+expect rank(159, 200) == "Promising Apprentice"
 expect rank(120, 200) == "Promising Apprentice"
+expect rank(119, 200) == "A Little Woolly"

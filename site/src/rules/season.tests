@@ -11,6 +11,7 @@ test "every season has five different parties, and a queue that fits the shop" (
   expect Set.of(days.filter_map(day => day.party)).size == 5
   for day in days {
     expect day.offers.size == 4 and day.offers.all(hat => hat.size >= 2)
+    expect Folk.all.all(folk => day.party == folk or day.visitors.count(it => it == folk) <= 2)
     if day.party is some(host) { expect day.visitors.count(folk => folk == host) >= 3 }
   }
 }
