@@ -334,3 +334,59 @@ test "the forecast follows an offer, or a hat that's already in the wash" {
   tab.hover(css("#deck .size-cell.wool-merino", text: "size 2"))
   expect tab.attribute(css(".yarn"), "points") == "21,229 21,229 105,267 315,267 399,305"
 }
+
+test "each Buy button adds the hat that it's under" {
+  set_time_limit(120s)
+  (hat, price) = each(
+    ("size 7 cashmere top hat", 16),
+    ("size 5 cashmere bobble hat", 11),
+    ("size 4 merino bobble hat", 6),
+    ("size 3 lambswool top hat", 5),
+  )
+
+  tab = first_evening()
+  tab.click("Buy the {hat} for {price}")
+  expect till(tab) == "{32 - price}" and tab.is_visible("Your deck: 9 hats")
+  expect tab.is_visible("Unravel the {hat}")
+  tab.press("u")
+  expect till(tab) == "32" and not tab.is_visible("Unravel the {hat}")
+}
+
+test "with an empty till, a hat can be unraveled but not washed" {
+  tab = first_evening()
+  tab.click("Buy the size 7 cashmere top hat for 16")
+  tab.click("Buy the size 5 cashmere bobble hat for 11")
+  tab.click("Buy the size 3 lambswool top hat for 5")
+  expect till(tab) == "0" and tab.count(css(".rosette")) == 0
+  expect tab.is_disabled("Wash the size 5 merino bobble hat")
+  expect not tab.is_disabled("Unravel the size 5 merino bobble hat")
+}
+
+test "the Rummage button swaps the two hats that fit nobody, and keeps the rest" {
+  tab = open_tab("/")
+  tab.click("Rummage 2")
+  expect till(tab) == "8" and tab.count(css(".place", text: "Set aside")) == 2
+  expect tab.texts(css(".hand .size-tag"))[1..4] == ["size 2", "size 1", "size 7"]
+}
+
+test "at a party the fee is doubled, and only a hat that the plan keeps back is flagged" {
+  tab = morning_of(5)
+  expect tab.attribute("Card 3: size 5 lambswool bobble hat", "data-tip")
+    == "3 for the wool + 3 for the party"
+  expect tab.count(css(".fits")) == 3 and tab.texts(css(".ribbon")) == ["Save for Tue 7?"]
+  tab.click("Card 3: size 5 lambswool bobble hat")
+  expect tab.texts(css(".ticket"))[1..4] == ["paid 6", "human size 5", "human size 5"]
+}
+
+test "opening the shop moves the focus to the date" {
+  tab = first_evening()
+  tab.click("Open the shop")
+  expect tab.is_focused(css("#date"))
+}
+
+test "a season can be replayed from its results" {
+  tab = morning_of(15)
+  tab.click("End the season")
+  tab.click("Replay this season")
+  expect tab.is_visible("Day 1 of 15 · season 1") and till(tab) == "10"
+}

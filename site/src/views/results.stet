@@ -48,6 +48,10 @@ fn margin(lead: Int) -> Text {
   if lead > 0 { "You beat her by {lead}!" } else { "She wins by {-lead}." }
 }
 
+expect margin(1) == "You beat her by 1!"
+expect margin(0) == "It's a tie!"
+expect margin(-1) == "She wins by 1."
+
 view Parade() {
   <div class="parade">
     for folk in Folk.all.reversed() {
