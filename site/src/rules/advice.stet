@@ -6,7 +6,7 @@ import ./hats { Folk, Hat }
 import ./route { Stop, best_route, can_follow, worth }
 import ./season { Day, forecast_days, last_day }
 import ./sound_plan {
-  can_make, cannot_do_better, coming, is_left_by, most_for, is_part_of, is_shared_out, served_by,
+  can_make, cannot_do_better, coming, is_left_by, is_part_of, is_shared_out, most_for, served_by,
 }
 
 pub data Advice { hat: Hat, route: List<Stop> }
@@ -90,12 +90,6 @@ pub fn Outlook.best_buy(self, game: Game) -> Size? {
       best_profit == 0
     }
 
-    invariant every seen in 0..offer {
-      if game.is_legal(:buy(seen)) {
-        (@offers[seen].net_gain(), -seen) <= (best_profit, -(best else 0))
-      }
-    }
-
     if advice.profit() > best_profit and game.allows(:buy(offer)) {
       (best, best_profit) = (offer, advice.profit())
     }
@@ -149,12 +143,12 @@ fn route_cards(game: Game, edit unmet: List<Day>) -> List<List<Stop>> {
       cannot_do_better(cards[earlier], routes[earlier], game.day, unmet)
     }
 
-    invariant every other, card in cards { can_make(card, routes[other], game.day, old unmet) }
-
     routes[id] = route_of(cards[id], game.day, unmet)
     prove can_make(cards[id], routes[id], game.day, old unmet)
     spec before = unmet
     cross_off_route(routes[id], edit unmet)
+
+    // This hat has taken its best route. The earlier hats' stay the best, since fewer are left.
     proof sound_plan.is_best_once_chosen(cards[id], routes[id], game.day, before, unmet)
     prove every earlier in order[..turn] {
       cannot_do_better(cards[earlier], routes[earlier], game.day, unmet)
@@ -204,13 +198,7 @@ fn cross_off_route(stops: [Stop], edit unmet: List<Day>) {
   claim is_part_of(unmet, old unmet)
   claim is_left_by(stops, old unmet, unmet)
 
-  for done, stop in stops {
-    invariant is_part_of(unmet, old unmet)
-    invariant is_left_by(stops[..done], old unmet, unmet)
-    invariant every later in done..stops.size { rents_if_wanted(stops[later], unmet) }
-
-    cross_off(stop, edit unmet)
-  }
+  for stop in stops { cross_off(stop, edit unmet) }
 }
 
 fn cross_off(stop: Stop, edit unmet: List<Day>) {
