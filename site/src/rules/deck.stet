@@ -51,7 +51,14 @@ pub fn Deck.id_in(self, slot: Slot) -> Size? {
   @cards.find_where(card => card.place == :hand(slot))
 }
 
-pub fn Deck.hat_in(self, slot: Slot) -> Hat? { @cards[try @id_in(slot)].hat }
+pub fn Deck.hat_in(self, slot: Slot) -> Hat? {
+  claim (result is not none) == @has_a_card_at(:hand(slot))
+  claim every card in @cards {
+    if card.place == :hand(slot) { result == card.hat }
+  }
+
+  @cards[try @id_in(slot)].hat
+}
 
 pub fn Deck.hats_at(self, place: Place) -> List<Hat> {
   claim result.is_empty() == not @has_a_card_at(place)

@@ -260,7 +260,10 @@ pub spec fn Game.is_legal(self, move: Move) -> Bool {
 // What a legal move adds to the till.
 spec fn Game.proceeds_of(self, move: Move) -> Int {
   match move {
-    :rent(slot, _) => if @deck.hat_in(slot) is some(hat) { @fee(hat).total() } else { 0 }
+    :rent(slot, _) => {
+      hat = @deck.hat_in(slot) else return 0
+      fee_for(hat, @season.days[@day].party, @deck).total()
+    }
     :rummage => -@price_of_rummage()
     :buy(offer) => -@today().offers[offer].price()
     :wash(_) => -soap_price
