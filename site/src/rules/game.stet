@@ -320,17 +320,20 @@ fn Game.rent(edit self, slot: Slot, position: Int) {
 // Swaps the hats that fit nobody for others from the pile, as far as the pile goes.
 fn Game.rummage(edit self) {
   proved require @phase is :trading
-  claim succeeds == (old self).can_rummage()
   claim if fails {
-    identical(self, old self)
+    identical(self, old self) and not @can_rummage()
   } else {
-    @till == old @till - (old self).price_of_rummage()
+    (old self).can_rummage() and @till == old @till - (old self).price_of_rummage()
   }
 
   claim @has_only_swapped_misfits(old @deck.cards)
 
   if @misfit_count() == 0 or @deck.hats_at(:pile).is_empty() { fail Refusal.not_there }
-  @pay(@rummage_cost())
+  price = @rummage_cost()
+
+  // Only the price can stand in the way now.
+  prove @can_rummage() == (price <= @till)
+  @pay(price)
   for slot in 0..hand_size {
     invariant @has_only_swapped_misfits(old @deck.cards)
 
