@@ -132,6 +132,16 @@ test "an offer that only breaks even isn't a best buy" {
   expect outlook_for(game).best_buy(game) is none
 }
 
+test "an offer isn't the best buy if it takes the coin that its own soap needs" {
+  var game = Game(Season(78))
+  for move in [Move.rummage, :close] { game.play(move) }
+  outlook = outlook_for(game)
+  advice = outlook.offers[2]
+  expect advice.profit() == 6 and advice.hat.price() == game.till
+  expect advice.route[0] == Stop { day: 0, size: 5, gain: -1 }
+  expect outlook.best_buy(game) is none
+}
+
 test "the advice knows no more than the forecast shows" {
   (arrival, stops) = each((7, 1), (8, 0))
   var days = List.filled(arrival, Day { visitors: [], offers: [giant_hat] })
