@@ -6,7 +6,8 @@ import ./hats { Folk, Hat }
 import ./route { Stop, best_route, can_follow, worth }
 import ./season { Day, forecast_days, last_day }
 import ./sound_plan {
-  can_make, cannot_do_better, coming, is_left_by, is_part_of, is_shared_out, most_for, served_by,
+  can_make, cannot_do_better, coming, is_left_by, is_part_of, is_shared_out, most_for,
+  never_runs_dry, served_by,
 }
 
 pub data Advice { hat: Hat, route: List<Stop> }
@@ -73,6 +74,11 @@ pub fn outlook_for(game: Game) -> Outlook {
 pub fn Outlook.best_buy(self, game: Game) -> Size? {
   claim if result is some(pick) {
     pick < @offers.size and game.is_legal(:buy(pick)) and @offers[pick].net_gain() > 0
+  }
+
+  // Whoever buys it, and follows the plan, is never left without a coin for a wash.
+  claim if result is some(pick) {
+    never_runs_dry(game.till - @offers[pick].hat.price(), @routes, @offers[pick].route)
   }
 
   // Nothing else that the shop can buy is better. Of two that tie, it picks the first.

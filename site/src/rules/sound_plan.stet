@@ -4,7 +4,7 @@ import ./deck { Card }
 import ./game { soap_price }
 import ./hats { Folk, Wool }
 import ./route { Stop, fair_gain, most_to_gain, total_gain }
-import ./season { Day }
+import ./season { Day, season_days }
 
 // Nobody is made up: each visitor and party in `part` is really there on that day.
 pub spec fn is_part_of(part: [Day], whole: [Day]) -> Bool {
@@ -69,6 +69,18 @@ pub spec fn is_shared_out(forecast: [Day], routes: [List<Stop>], unmet: [Day]) -
       coming(forecast, day, folk) == served + coming(unmet, day, folk)
     }
   }
+}
+
+// A shop that starts with these coins can pay for all the soap on these stops. Each night's has to
+// come out of the fees that have been taken by then.
+pub spec fn never_runs_dry(coins: Int, routes: [List<Stop>], extra: [Stop]) -> Bool {
+  every night in 0..season_days {
+    coins + routes.sum(route => gain_until(route, night)) + gain_until(extra, night) >= 0
+  }
+}
+
+spec fn gain_until(route: [Stop], night: Int) -> Int {
+  route.sum(stop => if stop.day <= night { stop.gain } else { 0 })
 }
 
 // The card couldn't gain more from any choice among its own visitors and those who are left over.
