@@ -167,6 +167,14 @@ test "the stall says when the plan needs a wash tonight" {
   expect tab.count(css(".reminder")) == 0
 }
 
+test "the stall warns of an offer that would leave no coin for its soap" {
+  (moves, warnings, rosettes) = each((`["close"]`, 0, 1), (`["rummage","close"]`, 1, 0))
+  tab = open_tab("/")
+  tab.store(:local, "shrinking-deck", `{"season":78,"moves":` + moves + "}")
+  expect tab.count(css(".shortfall")) == warnings and tab.count(css(".rosette")) == rosettes
+  expect tab.count(css(".offer:nth-child(3) .shortfall")) == warnings
+}
+
 // A tab in which Aunt Purl has played season 1 up to the morning of this day.
 fn morning_of(day: Int) -> BrowserTab {
   var diary = Diary {}, shop = diary.game()

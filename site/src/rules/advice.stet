@@ -3,8 +3,8 @@
 import ./deck { Card }
 import ./game { Game, soap_price }
 import ./hats { Folk, Hat }
-import ./route { Stop, best_route, can_follow, worth }
-import ./season { Day, forecast_days, last_day }
+import ./route { Stop, best_route, can_follow, worth, worth_by }
+import ./season { Day, forecast_days, last_day, season_days }
 import ./sound_plan {
   can_make, cannot_do_better, coming, is_left_by, is_part_of, is_shared_out, most_for,
   never_runs_dry, served_by,
@@ -70,7 +70,25 @@ pub fn outlook_for(game: Game) -> Outlook {
   Outlook { routes, unmet, offers }
 }
 
-// The most profitable offer that the shop can buy, if any of them makes a profit.
+// Whether the till covers this offer, and then each night's soap for it and the shop's own hats.
+pub fn Outlook.can_afford(self, advice: Advice, till: Int) -> Bool {
+  claim result == never_runs_dry(till - advice.hat.price(), @routes, advice.route)
+
+  for night in 0..season_days {
+    if till + @gain_with(advice, night) < advice.hat.price() { return false }
+  }
+
+  true
+}
+
+// What the shop's hats and this offer will have gained by the end of a night.
+fn Outlook.gain_with(self, advice: Advice, night: Int) -> Int {
+  claim result == sound_plan.gain_until(night, @routes, advice.route)
+
+  @routes.sum(route => worth_by(route, night)) + worth_by(advice.route, night)
+}
+
+// The most profitable offer that the shop can afford, soap and all, if any of them makes a profit.
 pub fn Outlook.best_buy(self, game: Game) -> Size? {
   claim if result is some(pick) {
     pick < @offers.size and game.is_legal(:buy(pick)) and @offers[pick].net_gain() > 0
@@ -81,9 +99,10 @@ pub fn Outlook.best_buy(self, game: Game) -> Size? {
     never_runs_dry(game.till - @offers[pick].hat.price(), @routes, @offers[pick].route)
   }
 
-  // Nothing else that the shop can buy is better. Of two that tie, it picks the first.
+  // Nothing else that the shop can afford is better. Of two that tie, it picks the first.
   claim every offer, advice in @offers {
-    if game.is_legal(:buy(offer)) and advice.net_gain() > 0 {
+    has_soap = never_runs_dry(game.till - advice.hat.price(), @routes, advice.route)
+    if game.is_legal(:buy(offer)) and has_soap and advice.net_gain() > 0 {
       result is some(pick) and (advice.net_gain(), -offer) <= (@offers[pick].net_gain(), -pick)
     }
   }
@@ -96,7 +115,8 @@ pub fn Outlook.best_buy(self, game: Game) -> Size? {
       best_profit == 0
     }
 
-    if advice.profit() > best_profit and game.allows(:buy(offer)) {
+    if advice.profit() <= best_profit { continue }
+    if game.allows(:buy(offer)) and @can_afford(advice, game.till) {
       (best, best_profit) = (offer, advice.profit())
     }
   }

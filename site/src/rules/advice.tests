@@ -142,6 +142,23 @@ test "an offer isn't the best buy if it takes the coin that its own soap needs" 
   expect outlook.best_buy(game) is none
 }
 
+test "the best buy leaves soap for the shop's own hats, unless a fee comes in first" {
+  // The first offer takes all ten coins. The giant's hat has to be washed on day 2, for the troll.
+  (party_day, best) = each((2, 0), (3, 1))
+  offers: List<Hat> = [
+    Hat { size: 4, wool: :cashmere, style: :deerstalker },
+    Hat { size: 2, wool: :cashmere },
+  ]
+
+  var days = List.filled(4, Day { visitors: [], offers })
+  days[party_day] = Day { visitors: [:fox, :doll], party: :fox }
+  days.push(Day { visitors: [:troll] })
+  game = first_evening([giant_hat], days)
+  outlook = outlook_for(game)
+  expect outlook.offers.map(advice => advice.profit()) == [6, 2]
+  expect outlook.best_buy(game) == best
+}
+
 test "the advice knows no more than the forecast shows" {
   (arrival, stops) = each((7, 1), (8, 0))
   var days = List.filled(arrival, Day { visitors: [], offers: [giant_hat] })
@@ -211,6 +228,39 @@ test "following the plan for every hat makes the promised takings, and misses ju
   }
 
   expect game.till == promised
+}
+
+test "an offer is called affordable just when it can be bought and the plan played out" (
+  number: SeasonNumber,
+  handful: Handful,
+  evening: Evening,
+) {
+  // Bobble hats have no tricks to top up the till, and a fifth hat is left for the purchase.
+  stock = handful[..min(handful.size, 4)].map(((folk, wool, _)) => Hat { size: folk.size, wool })
+  var days = Season(number).days
+  for edit hat in days[evening].offers { hat.style = :bobble }
+  var game = first_evening(stock, days)
+  for _ in 0..evening {
+    game.play(:open)
+    game.play(:close)
+  }
+
+  outlook = outlook_for(game)
+  for offer, advice in outlook.offers {
+    expect outlook.can_afford(advice, game.till) == can_buy_and_play_out(offer, game)
+  }
+}
+
+fn can_buy_and_play_out(offer: Int, take game: Game) -> Bool {
+  game.play(:buy(offer)) catch :too_dear { return false }
+  plan = outlook_for(game)
+  loop {
+    wash_as_planned(plan, edit game) catch :too_dear { return false }
+    if game.day == plan.unmet.size - 1 { return true }
+    game.play(:open)
+    _ = rent_as_planned(plan, edit game)
+    game.play(:close)
+  }
 }
 
 fn wash_as_planned(plan: Outlook, edit game: Game) {

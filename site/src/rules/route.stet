@@ -15,6 +15,11 @@ pub fn Stop.errand(self) -> Text {
 
 pub fn worth(route: [Stop]) -> Int { route.sum(stop => stop.gain) }
 
+// What a route has gained by the end of this day.
+pub fn worth_by(route: [Stop], day: Int) -> Int {
+  route.sum(stop => if stop.day <= day { stop.gain } else { 0 })
+}
+
 // The best route for a hat that has this size, and is clean and dry, on day `from`. It tries every
 // route, which is at most 256 of them for a forecast of a week.
 pub fn best_route(size: HatSize, wool: Wool, from: Size, days: [Day]) -> List<Stop> {

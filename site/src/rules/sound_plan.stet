@@ -74,12 +74,16 @@ pub spec fn is_shared_out(forecast: [Day], routes: [List<Stop>], unmet: [Day]) -
 // A shop that starts with these coins can pay for all the soap on these stops. Each night's has to
 // come out of the fees that have been taken by then.
 pub spec fn never_runs_dry(coins: Int, routes: [List<Stop>], extra: [Stop]) -> Bool {
-  every night in 0..season_days {
-    coins + routes.sum(route => gain_until(route, night)) + gain_until(extra, night) >= 0
-  }
+  every night in 0..season_days { coins + gain_until(night, routes, extra) >= 0 }
 }
 
-spec fn gain_until(route: [Stop], night: Int) -> Int {
+pub spec fn gain_until(night: Int, routes: [List<Stop>], extra: [Stop]) -> Int {
+  opaque
+
+  routes.sum(route => route_gain_until(night, route)) + route_gain_until(night, extra)
+}
+
+spec fn route_gain_until(night: Int, route: [Stop]) -> Int {
   route.sum(stop => if stop.day <= night { stop.gain } else { 0 })
 }
 

@@ -36,7 +36,7 @@ header > div { flex: 1 1 15rem; }
 
 .stamp { align-self: center; padding: 4px 10px; border: 3px double; border-radius: 6px; color: var(--gain); font-weight: 700; rotate: -5deg; animation: stamp 0.2s; }
 
-.reminder { padding: 6px 12px; border-radius: 8px; background: #fbe6ad; font-size: 0.88rem; }
+.reminder, .shortfall { padding: 6px 12px; border-radius: 8px; background: #fbe6ad; font-size: 0.88rem; }
 
 .slip { display: flex; flex: 1; flex-direction: column; gap: 3px; font-size: 0.8rem; }
 .slip li { display: flex; align-items: center; gap: 5px; padding: 0 3px; }

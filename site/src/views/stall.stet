@@ -31,7 +31,13 @@ pub view Stall(shop: Game, outlook: Outlook) {
     </header>
     <ul class="offers">
       for offer, advice in outlook.offers key offer {
-        <Offer shop={shop} offer={offer} advice={advice} is_best={@best_buy == offer}/>
+        <Offer
+          shop={shop}
+          offer={offer}
+          advice={advice}
+          is_best={@best_buy == offer}
+          is_affordable={outlook.can_afford(advice, shop.till)}
+        />
       }
     </ul>
     <WashReminder count={outlook.to_wash(shop.day).size}/>
@@ -52,9 +58,10 @@ view WashReminder(count: Int) {
   }
 }
 
-view Offer(shop: Game, offer: Int, advice: Advice, is_best: Bool) {
+view Offer(shop: Game, offer: Int, advice: Advice, is_best: Bool, is_affordable: Bool) {
   hat = advice.hat
   is_sold = shop.bought.has(offer)
+  can_buy = shop.allows(:buy(offer))
 
   <li
     class="offer wool-{hat.wool.name}"
@@ -71,11 +78,14 @@ view Offer(shop: Game, offer: Int, advice: Advice, is_best: Bool) {
     } else {
       <button
         aria-label="Buy the {hat.description()} for {hat.price()}"
-        disabled={not shop.allows(:buy(offer))}
+        disabled={not can_buy}
         on.click={if is_single(event) { session.play(:buy(offer)) }}
       >
         "Buy for " <Coins amount={hat.price()}/>
       </button>
+      if can_buy and not is_affordable {
+        <p class="shortfall">"You'd run short of coins for soap."</p>
+      }
       <AdviceSlip advice={advice}/>
     }
   </li>
