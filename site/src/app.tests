@@ -386,6 +386,14 @@ test "at a party the fee is doubled, and only a hat that the plan keeps back is 
   expect tab.texts(css(".ticket"))[1..4] == ["paid 6", "human size 5", "human size 5"]
 }
 
+test "a hat isn't to be saved if the plan would only pay to wash it" {
+  // The troll's hat is to be washed on Thu 4, for a human on Fri 5. Renting it now does that job.
+  tab = morning_of(3)
+  expect tab.texts(css(".fits .wearer")).has("troll")
+  expect tab.texts(css(".hand-card:has(.ribbon) .wearer")) == ["mouse"]
+  expect tab.texts(css(".ribbon")) == ["Save for Wed 8?"]
+}
+
 test "opening the shop moves the focus to the date" {
   tab = first_evening()
   tab.click("Open the shop")
