@@ -20,6 +20,21 @@ pub fn worth_by(route: [Stop], day: Int) -> Int {
   route.sum(stop => if stop.day <= day { stop.gain } else { 0 })
 }
 
+// The day that a hat should be kept for, if renting it today would shrink it too soon.
+pub fn saved_for(route: [Stop], today: Int) -> Int? {
+  // A customer is only turned away for a later one who takes the size that the hat has now.
+  claim if result is some(day) {
+    day > today and any stop in route {
+      stop.day == day and stop.gain > 0 and stop.size == route[0].size
+    }
+  }
+
+  claim if route is [next, ..] and next.day > today and next.gain > 0 { result is not none }
+
+  if route.any(stop => stop.day <= today) { return none }
+  route.first_where(stop => stop.is_rental())?.day
+}
+
 // The best route for a hat that has this size, and is clean and dry, on day `from`. It tries every
 // route, which is at most 256 of them for a forecast of a week.
 pub fn best_route(size: HatSize, wool: Wool, from: Size, days: [Day]) -> List<Stop> {

@@ -2,6 +2,7 @@
 import ../rules/deck { Slot, slots }
 import ../rules/fees { Fee }
 import ../rules/game { Game }
+import ../rules/route { saved_for }
 import ../rules/season { last_day, short_date }
 import ../session
 import ./clicks { is_single }
@@ -25,6 +26,7 @@ view HandCard(shop: Game, slot: Slot, id: Int) {
   hat = shop.deck.hat_in(slot) else return
   taker = shop.taker(hat)
   fee = shop.fee(hat)
+  plan = session.routes.get(id) else []  // There's none on the first day.
   worth = if taker is none { "Fits nobody" } else { "Rent for {fee.total()}" }
 
   <button
@@ -38,7 +40,7 @@ view HandCard(shop: Game, slot: Slot, id: Int) {
     on.click={if is_single(event) { session.offer(slot) }}
   >
     <span class="dealt" key={id}><HatCard hat={hat}/></span>
-    if taker is not none and saved_for(id, shop.day) is some(day) {
+    if taker is not none and saved_for(plan, shop.day) is some(day) {
       <span class="ribbon">"Save for {short_date(day)}?"</span>
     }
     <span class="offer">
@@ -49,13 +51,6 @@ view HandCard(shop: Game, slot: Slot, id: Int) {
       }
     </span>
   </button>
-}
-
-// The day of a card's next rental, if last night's plan has it sit out today.
-fn saved_for(id: Int, today: Int) -> Int? {
-  stops = try session.routes.get(id)
-  if stops.any(stop => stop.day <= today) { return none }
-  stops.first_where(stop => stop.is_rental())?.day
 }
 
 view Controls(shop: Game) {
