@@ -31,8 +31,8 @@ pub fn saved_for(route: [Stop], today: Int) -> Int? {
 
   claim if route is [next, ..] and next.day > today and next.gain > 0 { result is not none }
 
-  if route.any(stop => stop.day <= today) { return none }
-  route.first_where(stop => stop.is_rental())?.day
+  next = try route.first()
+  if next.day > today and next.is_rental() { next.day } else { none }
 }
 
 // The best route for a hat that has this size, and is clean and dry, on day `from`. It tries every
