@@ -406,3 +406,22 @@ test "a season can be replayed from its results" {
   tab.click("Replay this season")
   expect tab.is_visible("Day 1 of 15 · season 1") and till(tab) == "10"
 }
+
+// The captions and tips that appear while Tab goes all the way round the page.
+fn found_by_tabbing(tab: BrowserTab) -> Set<Text> {
+  var found = Set<Text>()
+  tab.focus("New season")
+  for _ in 1..tab.count(css(`a, button:enabled, [tabindex="0"]`)) {
+    tab.press("tab")
+    for text in tab.texts(css(`.caption, [role="tooltip"]`)) { found.add(text) }
+  }
+
+  found
+}
+
+test "the keyboard can follow a hat that's in the wash, and read its name and its trick" {
+  found = found_by_tabbing(first_evening())
+  expect found.has("The advice finds 1 visitor for the size 2 merino bobble hat.")
+  expect found.has("Lambswool beret")
+  expect found.has("+1 for each hat rented before it today.")
+}
