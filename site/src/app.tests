@@ -425,3 +425,22 @@ test "the keyboard can follow a hat that's in the wash, and read its name and it
   expect found.has("Lambswool beret")
   expect found.has("+1 for each hat rented before it today.")
 }
+
+test "on every screen, the keyboard finds each tip and thread that the pointer does" {
+  set_time_limit(180s)
+  (day, is_closed) = each((3, false), (3, true), (15, true))
+  tab = morning_of(day)
+  if is_closed { tab.press("c") }
+
+  // A browser only shows a title to the pointer.
+  expect tab.count(css("[title]")) == 0
+  expect tab.count(css(`[data-tip]:not(button, [tabindex="0"])`)) == 0
+
+  found = found_by_tabbing(tab)
+  for list in [".hand", ".offers", ".washing-line", "#deck tbody"] {
+    for position in 1..=tab.count(css("{list} .picture")) {
+      tab.hover(css("{list} > :nth-child({position}) .picture"))
+      expect found.has(tab.texts(css(".caption"))[0])
+    }
+  }
+}
