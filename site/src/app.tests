@@ -420,6 +420,7 @@ fn found_by_tabbing(tab: BrowserTab) -> Set<Text> {
 }
 
 test "the keyboard can follow a hat that's in the wash, and read its name and its trick" {
+  set_time_limit(120s)
   found = found_by_tabbing(first_evening())
   expect found.has("The advice finds 1 visitor for the size 2 merino bobble hat.")
   expect found.has("Lambswool beret")

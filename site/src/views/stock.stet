@@ -74,7 +74,7 @@ pub view Stock(shop: Game, routes: List<List<Stop>>) {
           match field {
             "name" => {
               <HatPicture hat={card.hat} class="picture"/>
-              <span title={card.hat.style.trick}>{row.name}</span>
+              <span tabindex="0" data-tip={card.hat.style.trick}>{row.name}</span>
             }
             "size" => <SizeTag size={row.size}/>
             "plan" => <Plan stops={copy routes.get(row.id)} today={shop.day}/>

@@ -39,7 +39,12 @@ view Pegged(item: Laundry, today: DayNumber) {
   is_back = item.back_on <= today
   shrunk = Hat { ..item.hat, size: item.hat.size - 1 }
 
-  <li class="pegged wool-{item.hat.wool.name}" class.back={is_back} title={item.hat.name()}>
+  <li
+    class="pegged wool-{item.hat.wool.name}"
+    class.back={is_back}
+    tabindex="0"
+    data-tip={item.hat.name()}
+  >
     <HatPicture hat={if is_back { shrunk } else { item.hat }} class="picture"/>
     <span class="sizes"><SizeTag size={item.hat.size}/>" → "<SizeTag size={shrunk.size}/>" "</span>
     <span class="when">
