@@ -2,6 +2,7 @@
 import json
 import test_tabs { BrowserTab, css, open_tab, wait }
 import ./rules/diary { Diary }
+import ./rules/game { Move }
 import ./rules/rival
 import ./rules/season { Season }
 
@@ -444,4 +445,28 @@ test "on every screen, the keyboard finds each tip and thread that the pointer d
       expect found.has(tab.texts(css(".caption"))[0])
     }
   }
+}
+
+// A tab in which the player has bought all that they could, until the deck has this many hats.
+fn hoard_of(hats: Int) -> BrowserTab {
+  var diary = Diary { season: 448 }, shop = diary.game()
+  while shop.deck.cards.count(card => card.place is not :gone) < hats {
+    purchase = [Move.buy(3), :buy(2), :buy(1), :buy(0)].first_where(it => shop.allows(it))
+    move = purchase else rival.next_move(shop)
+    shop.play(move)
+    diary.moves.push(move)
+  }
+
+  tab = open_tab("/")
+  tab.store(:local, "shrinking-deck", json.encode(diary))
+  tab
+}
+
+test "a large deck that's shown on one page can be put back in pages" {
+  set_time_limit(120s)
+  tab = hoard_of(26)
+  tab.type("Rows per page", "50")
+  expect tab.count(css("#deck .picture")) == 26
+  tab.type("Rows per page", "25")
+  expect tab.count(css("#deck .picture")) == 25
 }
