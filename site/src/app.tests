@@ -470,3 +470,14 @@ test "a large deck that's shown on one page can be put back in pages" {
   tab.type("Rows per page", "25")
   expect tab.count(css("#deck .picture")) == 25
 }
+
+test "whatever page size is chosen for a large deck, that many rows show and the pager stays" {
+  set_time_limit(180s)
+  hats = each(26, 50, 51)
+  tab = hoard_of(hats)
+  for page_size in [10, 25, 50, 100] {
+    tab.type("Rows per page", "{page_size}")
+    expect tab.count(css("#deck .picture")) == min(hats, page_size)
+    expect tab.value("Rows per page") == "{page_size}"
+  }
+}
