@@ -45,6 +45,9 @@ pub view Stock(shop: Game, routes: List<List<Stop>>) {
   ]
   live listing = data_table.table(@rows, row => "{row.id}", @columns, default_sort: "-size")
 
+  // A long list keeps its pager even when it's all on one page, so that it can be split again.
+  live is_long = @rows.size > data_table.Query {}.page_size
+
   <section class="panel stock" id="deck" tabindex="-1" aria-labelledby="stock-title">
     <header>
       <h2 id="stock-title">"Your deck: {@rows.size.with_noun("hat", "hats")}"</h2>
@@ -87,7 +90,7 @@ pub view Stock(shop: Game, routes: List<List<Stop>>) {
         </div>
       }
     </data_table.Table>
-    if @listing.page_count > 1 { <data_table.Footer table={@listing}/> }
+    if @is_long or @listing.page_count > 1 { <data_table.Footer table={@listing}/> }
   </section>
 }
 
