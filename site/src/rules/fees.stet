@@ -8,15 +8,12 @@ pub fn Fee.total(self) -> Int { @wool + @party + @tricks }
 
 // The fee for renting `hat` now. The deck's worn hats are those that were rented earlier today.
 pub fn fee_for(hat: Hat, party: Folk?, deck: Deck) -> Fee {
-  claim result.total() >= hat.wool.fee
+  spec is_for_party = party is some(host) and host.size == hat.size
+  claim result.total() == hat.wool.fee * (if is_for_party { 2 } else { 1 }) + result.tricks
 
   // The advice counts on the wool's fee, twice over at a party. Tricks can only add to that.
   claim result.wool == hat.wool.fee and result.tricks >= 0
-  claim if party is some(host) and host.size == hat.size {
-    result.party == hat.wool.fee
-  } else {
-    result.party == 0
-  }
+  claim result.party == (if is_for_party { hat.wool.fee } else { 0 })
 
   // Each trick does what its card says.
   spec rented = deck.cards.count(card => card.place is :worn)
