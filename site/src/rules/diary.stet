@@ -20,6 +20,10 @@ pub fn Diary.last_night(self) -> Game? {
 
 // Returns the game and the number of moves that it allowed. It stops at one that's refused.
 fn Diary.replay(self) -> (Game, Size) {
+  // No move is left out unless the rules forbid it, or one before it.
+  claim result.1 <= @moves.size
+  claim if @moves.get(result.1) is some(next) { not result.0.is_legal(next) }
+
   var game = Game(Season(@season))
   for played, move in @moves {
     game.play(move) catch _ { return (game, played) }
@@ -29,6 +33,16 @@ fn Diary.replay(self) -> (Game, Size) {
 }
 
 pub fn Diary.play(edit self, move: Move) {
+  // A move is saved after all those that counted, and one that's refused leaves the save alone.
+  claim if fails {
+    identical(self, old self)
+  } else {
+    @moves == (old @moves)[..(old self).played()] + [move] and @season == old @season
+  }
+
+  // A record is never lost.
+  claim if old @best_takings is some(record) { @best_takings is some(best) and best >= record }
+
   var (game, played) = @replay()
   game.play(move)
   @moves.truncate(played)
