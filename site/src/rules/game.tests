@@ -52,6 +52,21 @@ test "a rummage swaps only as many misfits as the pile can replace" {
   expect game.play(:rummage) fails Refusal.not_there
 }
 
+test "in any hand, a rummage sets aside every misfit that the pile can replace" (
+  wearers: List<Folk>,
+  visitors: [Folk; 2],
+) {
+  stock = wearers.map(folk => Hat { size: folk.size, wool: :merino })
+  var game = game_with(stock, [Day { visitors }])
+  while game.allows(:rummage) {
+    hand = deck.slots.filter_map(slot => game.deck.hat_in(slot))
+    misfits = hand.count(hat => visitors.all(folk => folk.size != hat.size))
+    (pile, aside) = (game.deck.hats_at(:pile).size, game.deck.hats_at(:aside).size)
+    game.play(:rummage)
+    expect game.deck.hats_at(:aside).size == aside + min(misfits, pile)
+  }
+}
+
 test "a deerstalker makes rummaging free until closing time" {
   deerstalker = Hat { size: 4, wool: :merino, style: :deerstalker }
   var game = game_with(List.filled(8, deerstalker), [Day { visitors: [:fox] }])
