@@ -1,6 +1,6 @@
 // The hats that the shop owns, and their round from the pile to the hand, a head and the wash.
 import random { Rng }
-import ./hats { Hat }
+import ./hats { Hat, Wool }
 
 pub const hand_size = 5
 pub const slots: List<Slot> = [0, 1, 2, 3, 4]
@@ -67,6 +67,11 @@ pub fn Deck.hats_at(self, place: Place) -> List<Hat> {
 }
 
 pub fn Deck.count_in_wash(self) -> Size { @cards.count(card => card.place is :wash(_)) }
+
+// How many hats of this wool `fetch_washing` is about to shrink to nothing.
+pub fn Deck.pom_poms_due(self, wool: Wool, today: Int) -> Size {
+  @cards.count(card => card.place == :wash(today) and card.hat.size == 1 and card.hat.wool == wool)
+}
 
 pub fn Deck.is_in_pile(self, id: Int) -> Bool {
   0 <= id < @cards.size and @cards[id].place is :pile

@@ -1,3 +1,6 @@
+import ./deck { slots }
+import ./samples { yarn_in }
+
 test "Undo takes back the evening's choices, and stops at closing time" {
   var diary = Diary {}
   diary.play(:close)
@@ -37,6 +40,15 @@ test "the best takings are kept from season to season" {
   expect diary == Diary { season: 2, best_takings: best }
 }
 
+test "Undo takes back an unraveling's yarn, and a new season starts with none" {
+  var diary = Diary { moves: [:close, :unravel(0), :unravel(2)] }
+  expect yarn_in(diary.game()) == [7, 5, 0]
+  diary.undo()
+  expect yarn_in(diary.game()) == [7, 0, 0]
+  diary.start_season(1)
+  expect yarn_in(diary.game()) == [0, 0, 0]
+}
+
 test "any diary can be saved, read and played" (diary: Diary) {
   expect json.decode<Diary>(json.encode(diary)).game().deck == diary.game().deck
 }
@@ -53,7 +65,13 @@ test "a game that was saved earlier still plays out the same" {
   ].join("")
 
   diary = json.decode<Diary>(saved)
-  game = diary.game()
+  var game = diary.game()
   expect diary.played() == 29 and diary.best_takings == 120
   expect game.ledger().map(it => (it.earned, it.spent)) == [(17, 8), (14, 14), (20, 2), (13, 8)]
+
+  // There was no basket then. It has unraveled a size 5 hat, and two pom-poms are due.
+  expect yarn_in(game) == [5, 0, 0]
+  game.play(:open)
+  expect yarn_in(game) == [6, 0, 1] and game.till == 42
+  expect slots.filter_map(slot => game.deck.id_in(slot)) == [9, 0, 1, 11, 6]
 }

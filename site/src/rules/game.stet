@@ -3,8 +3,9 @@ import json { Json }
 import random { Rng }
 import ./deck { Card, Deck, Slot, hand_size, obeys_the_wash }
 import ./fees { Fee, fee_for }
-import ./hats { Folk, Hat }
+import ./hats { Folk, Hat, Wool }
 import ./season { Day, DayNumber, Season, last_day }
+import ./yarn { Basket }
 
 pub const opening_float = 10
 pub const rummage_price = 2
@@ -37,6 +38,7 @@ pub data Entry { served: Int = 0, earned: Int = 0, spent: Int = 0 }
 pub type Game {
   pub readonly season: Season,
   pub readonly deck: Deck,
+  pub readonly basket: Basket = Basket(),
   pub readonly day: DayNumber = 0,
   pub readonly phase: Phase = :trading,
   pub readonly queue: List<Customer> = [],
@@ -75,6 +77,7 @@ pub fn Game.new(season: Season) -> Game {
   claim result.day == 0 and result.phase is :trading and result.till == opening_float
   claim result.deck.cards.size == season.stock.size
   claim every id, card in result.deck.cards { card.hat == season.stock[id] and card.is_clean() }
+  claim every wool: Wool { result.basket.balls(wool) == 0 }
 
   var deck = Deck()
   for hat in season.stock { deck.add(hat) }
@@ -231,6 +234,13 @@ pub fn Game.play(edit self, move: Move) {
       and @entry.spent == old @entry.spent + max(old @till - @till, 0)
   }
 
+  // Each count of yarn changes by just what the move gave.
+  claim every wool: Wool {
+    if succeeds {
+      @basket.balls(wool) == (old self).basket.balls(wool) + (old self).yarn_from(move, wool)
+    }
+  }
+
   match (@phase, move) {
     (:trading, :rent(slot, customer)) => @rent(slot, customer)
     (:trading, :rummage) => @rummage()
@@ -268,6 +278,17 @@ spec fn Game.proceeds_of(self, move: Move) -> Int {
     :buy(offer) => -@today().offers[offer].price()
     :wash(_) => -soap_price
     :close | :unravel(_) | :open => 0
+  }
+}
+
+// The balls of this wool that a legal move adds to the basket.
+spec fn Game.yarn_from(self, move: Move, wool: Wool) -> Int {
+  match move {
+    :unravel(id) if @deck.cards[id].hat.wool == wool => @deck.cards[id].hat.size
+    :open => @deck.cards.count(card => {
+      card.place == :wash(@day + 1) and card.hat.size == 1 and card.hat.wool == wool
+    })
+    else => 0
   }
 }
 
@@ -375,6 +396,8 @@ fn Game.wash(edit self, id: Int) {
 
 fn Game.unravel(edit self, id: Int) {
   if not @deck.is_in_pile(id) { fail Refusal.not_there }
+  hat = @deck.cards[id].hat
+  @basket.add(hat.wool, hat.size)
   @deck.unravel(id)
 }
 
@@ -391,6 +414,7 @@ fn Game.start_next_day(edit self) {
   @phase = :trading
   @day += 1
   @bought.clear()
+  for wool in Wool.all { @basket.add(wool, @deck.pom_poms_due(wool, @day)) }
   @deck.fetch_washing(@day)
   @deck.deal(edit @rng)
   @queue = queue_for(@season.days[@day])

@@ -1,4 +1,4 @@
-import ./samples { game_with, rent_out }
+import ./samples { game_with, rent_out, yarn_in }
 
 const troll_hat = Hat { size: 6, wool: :merino }
 const fox_hat = Hat { size: 4, wool: :merino }
@@ -106,4 +106,27 @@ test "the season ends when the fifteenth day closes" {
   game.play(:close)
   expect game.phase is :over and game.ledger().size == 15
   expect game.play(:open) fails Refusal.wrong_time
+}
+
+test "unraveling gives a ball of the hat's wool for each size that it has left, and no coins" {
+  var game = game_with([troll_hat, fox_hat, doll_hat], [])
+  expect yarn_in(game) == [0, 0, 0]
+  for move in [Move.close, :unravel(0), :wash(2)] { game.play(move) }
+  expect yarn_in(game) == [0, 6, 0]
+  for move in [Move.open, :close, :unravel(1), :unravel(2)] { game.play(move) }
+  expect yarn_in(game) == [1, 10, 0] and game.till == 9
+}
+
+test "each pom-pom gives one ball, on the morning that it leaves the wash" {
+  stock = [Wool.lambswool, :merino, :cashmere, :cashmere].map(wool => Hat { size: 1, wool })
+  var game = game_with(stock + [doll_hat], [])
+  game.play(:close)
+  for id in 0..5 { game.play(:wash(id)) }
+  expect yarn_in(game) == [0, 0, 0]
+  for balls in [[1, 0, 0], [1, 1, 0], [1, 1, 2], [1, 1, 2]] {
+    for move in [Move.open, :close] {
+      game.play(move)
+      expect yarn_in(game) == balls
+    }
+  }
 }

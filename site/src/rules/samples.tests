@@ -1,7 +1,7 @@
 // Small seasons, written by hand, for the tests of the rules.
 import ./deck { slots }
 import ./game { Game }
-import ./hats { Hat }
+import ./hats { Hat, Wool }
 import ./season { Day, Season, season_days }
 
 // A game in which nobody comes after the days that are given.
@@ -19,3 +19,6 @@ pub fn rent_out(edit game: Game, hat: Hat) -> Int {
   game.play(:rent(slot, game.taker(hat) else panic("nobody wants it")))
   game.till - before
 }
+
+// The balls of lambswool, merino and cashmere in the basket.
+pub fn yarn_in(game: Game) -> List<Int> { Wool.all.map(wool => game.basket.balls(wool)) }
