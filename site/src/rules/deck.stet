@@ -6,7 +6,16 @@ pub const hand_size = 5
 pub const slots: List<Slot> = [0, 1, 2, 3, 4]
 
 pub type Slot = Int where 0 <= it < hand_size
-pub type Place = pile | hand(Slot) | aside | worn | wash(back_on: Int) | gone
+
+pub type Place =
+  | needles(ready_on: Int)
+  | pile
+  | hand(Slot)
+  | aside
+  | worn
+  | wash(back_on: Int)
+  | gone
+
 pub data Card { hat: Hat, place: Place }
 
 // A card is known by its position in `cards`, so one that leaves the deck stays there as `:gone`.
@@ -33,6 +42,7 @@ spec fn may_become(before: Card, after: Card) -> Bool {
     and after.hat.style == before.hat.style
     and (before.place is not :worn or after.place is :worn | :wash(_))
     and (before.place is not :gone or after.place is :gone)
+    and (after.place is not :needles(_) or after.place == before.place)
 }
 
 pub spec fn Card.is_clean(self) -> Bool { @place is :pile | :hand(_) | :aside }
@@ -81,6 +91,25 @@ pub fn Deck.add(edit self, hat: Hat) {
   require hat.size > 0
 
   @cards.push(Card { hat, place: :pile })
+}
+
+// Adds a hat that's still being knitted.
+pub fn Deck.cast_on(edit self, hat: Hat, ready_on: Int) {
+  require hat.size > 0
+
+  @cards.push(Card { hat, place: :needles(ready_on) })
+}
+
+// Puts the hats that are ready on the pile.
+pub fn Deck.fetch_knitting(edit self, today: Int) {
+  claim every id, card in old @cards {
+    is_ready = card.place is :needles(ready_on) and ready_on <= today
+    @cards[id] == (if is_ready { Card { hat: card.hat, place: :pile } } else { card })
+  }
+
+  for edit card in @cards {
+    if card.place is :needles(ready_on) and ready_on <= today { card.place = :pile }
+  }
 }
 
 // Fills the hand's empty slots. Drawing at random comes to the same as shuffling the pile first.
@@ -141,7 +170,7 @@ pub fn Deck.tidy_up(edit self, today: Int) {
     match card.place {
       :worn => @cards[id].place == :wash(today + card.hat.wool.nights)
       :pile | :hand(_) | :aside => @cards[id].place is :pile
-      :wash(_) | :gone => @cards[id].place == card.place
+      :needles(_) | :wash(_) | :gone => @cards[id].place == card.place
     }
   }
 

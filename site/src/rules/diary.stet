@@ -52,7 +52,7 @@ pub fn Diary.play(edit self, move: Move) {
 
 // Only the evening's choices can be taken back, since the others reveal cards or visitors.
 pub fn Diary.can_undo(self) -> Bool {
-  @moves[..@played()].last() is some(:buy(_) | :wash(_) | :unravel(_))
+  @moves[..@played()].last() is some(:buy(_) | :order(_) | :wash(_) | :unravel(_))
 }
 
 pub fn Diary.undo(edit self) {

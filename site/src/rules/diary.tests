@@ -49,6 +49,18 @@ test "Undo takes back an unraveling's yarn, and a new season starts with none" {
   expect yarn_in(diary.game()) == [0, 0, 0]
 }
 
+// If this fails, the orders in players' saved games will change too.
+test "an order is read from a save, and Undo takes it back, yarn and all" {
+  var diary = json.decode<Diary>(
+    `{"moves":["close",{"unravel":2},{"order":{"size":7,"wool":"merino","style":"topper"}}]}`
+  )
+
+  expect diary.game().till == 3 and yarn_in(diary.game()) == [0, 0, 0]
+  diary.undo()
+  game = diary.game()
+  expect game.till == 10 and yarn_in(game) == [0, 5, 0] and game.deck.cards.size == 8
+}
+
 test "any diary can be saved, read and played" (diary: Diary) {
   expect json.decode<Diary>(json.encode(diary)).game().deck == diary.game().deck
 }

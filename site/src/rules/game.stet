@@ -5,7 +5,7 @@ import ./deck { Card, Deck, Slot, hand_size, obeys_the_wash }
 import ./fees { Fee, fee_for }
 import ./hats { Folk, Hat, Wool }
 import ./season { Day, DayNumber, Season, last_day }
-import ./yarn { Basket }
+import ./yarn { Basket, knitting_nights }
 
 pub const opening_float = 10
 pub const rummage_price = 2
@@ -18,13 +18,14 @@ pub type Move =
   | rummage
   | close
   | buy(offer: Int)
+  | order(hat: Hat)
   | wash(id: Int)
   | unravel(id: Int)
   | open
 
 pub Move is Json
 
-pub type Refusal = wrong_time | wrong_size | too_dear | not_there
+pub type Refusal = wrong_time | wrong_size | too_dear | not_there | second_order | too_late
 
 pub data Rental { hat: Hat, fee: Int }
 
@@ -60,11 +61,13 @@ pub type Game {
   }
   // By day, the hand is only short of five if the pile has run out.
   claim if @phase is :trading { @deck.is_dealt() }
-  // No hat is out after closing time, or is left in the wash once it's due.
+  // No hat is out after closing time, or is left in the wash or on the needles once it's due.
+  // Nobody has paid for a hat that would come after the season.
   claim every card in @deck.cards {
     match card.place {
       :hand(_) | :aside | :worn => @phase is :trading
       :wash(back_on) => @day < back_on <= @day + card.hat.wool.nights
+      :needles(ready_on) => @day < ready_on <= min(@day + knitting_nights, last_day)
       :pile | :gone => true
     }
   }
@@ -117,6 +120,27 @@ pub fn Game.rummage_cost(self) -> Int {
   claim result == @price_of_rummage()
 
   if @deck.hats_at(:worn).any(hat => hat.style is :deerstalker) { 0 } else { rummage_price }
+}
+
+// The day on which a hat would be ready, if it were ordered tonight.
+pub fn Game.ready_day(self) -> Size { @day + knitting_nights }
+
+pub fn Game.tonights_order(self) -> Size? {
+  claim (result is not none) == @has_ordered()
+
+  @deck.cards.find_where(card => card.place == :needles(@ready_day()))
+}
+
+// Why the knitter wouldn't take this order, if she wouldn't.
+pub fn Game.order_refusal(self, hat: Hat) -> Refusal? {
+  claim (result is none) == @is_legal(:order(hat))
+
+  if @phase is not :evening { return :wrong_time }
+  if hat.size == 0 { return :wrong_size }
+  if @ready_day() > last_day { return :too_late }
+  if @tonights_order() is not none { return :second_order }
+  if @basket.quote(hat).price > @till { return :too_dear }
+  none
 }
 
 pub fn Game.allows(self, move: Move) -> Bool {
@@ -178,6 +202,15 @@ pub fn Game.play(edit self, move: Move) {
     }
   }
 
+  // An ordered hat stays on the needles until the morning that it's ready, and is then clean.
+  claim every id, card in old @deck.cards {
+    now = @deck.cards[id]
+    if card.place is :needles(ready_on) {
+      now.hat == card.hat
+        and (if @day < ready_on { now.place == card.place } else { now.is_clean() })
+    }
+  }
+
   // A clean hat stays clean, and stays in the deck, unless the player picks that very hat.
   claim every id, card in old @deck.cards {
     now = @deck.cards[id]
@@ -208,9 +241,11 @@ pub fn Game.play(edit self, move: Move) {
     if card.place is :wash(_) and now.place is not :wash(_) { now.is_clean() == (now.hat.size > 0) }
   }
 
-  // Only a purchase adds to the deck, and it adds just the hat that was offered.
+  // Only a purchase or an order adds to the deck, and it adds just the hat that was asked for.
   claim if succeeds and move is :buy(offer) {
     @deck.cards == old @deck.cards + [Card { hat: (old self).today().offers[offer], place: :pile }]
+  } else if succeeds and move is :order(hat) {
+    @deck.cards == old @deck.cards + [Card { hat, place: :needles(@day + knitting_nights) }]
   } else {
     @deck.cards.size == old @deck.cards.size
   }
@@ -234,7 +269,7 @@ pub fn Game.play(edit self, move: Move) {
       and @entry.spent == old @entry.spent + max(old @till - @till, 0)
   }
 
-  // Each count of yarn changes by just what the move gave.
+  // Each count of yarn changes by just what the move gave or took.
   claim every wool: Wool {
     if succeeds {
       @basket.balls(wool) == (old self).basket.balls(wool) + (old self).yarn_from(move, wool)
@@ -246,6 +281,7 @@ pub fn Game.play(edit self, move: Move) {
     (:trading, :rummage) => @rummage()
     (:trading, :close) => @close()
     (:evening, :buy(offer)) => @buy(offer)
+    (:evening, :order(hat)) => @order(hat)
     (:evening, :wash(id)) => @wash(id)
     (:evening, :unravel(id)) => @unravel(id)
     (:evening, :open) => @start_next_day()
@@ -261,6 +297,7 @@ pub spec fn Game.is_legal(self, move: Move) -> Bool {
     :close => @phase is :trading
     :buy(offer) =>
       @phase is :evening and @is_for_sale(offer) and @till >= @today().offers[offer].price()
+    :order(hat) => @phase is :evening and @can_order(hat)
     :wash(id) => @phase is :evening and @deck.is_in_pile(id) and @till >= soap_price
     :unravel(id) => @phase is :evening and @deck.is_in_pile(id)
     :open => @phase is :evening
@@ -276,6 +313,7 @@ spec fn Game.proceeds_of(self, move: Move) -> Int {
     }
     :rummage => -@price_of_rummage()
     :buy(offer) => -@today().offers[offer].price()
+    :order(hat) => -@basket.quote(hat).price
     :wash(_) => -soap_price
     :close | :unravel(_) | :open => 0
   }
@@ -288,6 +326,7 @@ spec fn Game.yarn_from(self, move: Move, wool: Wool) -> Int {
     :open => @deck.cards.count(card => {
       card.place == :wash(@day + 1) and card.hat.size == 1 and card.hat.wool == wool
     })
+    :order(hat) if hat.wool == wool => -min(@basket.balls(wool), hat.size)
     else => 0
   }
 }
@@ -295,6 +334,16 @@ spec fn Game.yarn_from(self, move: Move, wool: Wool) -> Int {
 spec fn Game.is_for_sale(self, offer: Int) -> Bool {
   0 <= offer < @today().offers.size and not @bought.has(offer)
 }
+
+spec fn Game.can_order(self, hat: Hat) -> Bool {
+  hat.size >= 1
+    and not @has_ordered()
+    and @till >= @basket.quote(hat).price
+    and @day + knitting_nights <= last_day
+}
+
+// Only tonight's order has all of its nights still to go.
+spec fn Game.has_ordered(self) -> Bool { @deck.has_a_card_at(:needles(@day + knitting_nights)) }
 
 spec fn Game.can_rummage(self) -> Bool {
   @has_a_misfit() and @deck.has_a_card_at(:pile) and @till >= @price_of_rummage()
@@ -388,6 +437,14 @@ fn Game.buy(edit self, offer: Int) {
   @deck.add(hat)
 }
 
+fn Game.order(edit self, hat: Hat) {
+  if @order_refusal(hat) is some(refusal) { fail refusal }
+  quote = @basket.quote(hat)
+  @pay(quote.price)
+  @basket.add(hat.wool, -quote.used)
+  @deck.cast_on(hat, @ready_day())
+}
+
 fn Game.wash(edit self, id: Int) {
   if not @deck.is_in_pile(id) { fail Refusal.not_there }
   @pay(soap_price)
@@ -416,6 +473,7 @@ fn Game.start_next_day(edit self) {
   @bought.clear()
   for wool in Wool.all { @basket.add(wool, @deck.pom_poms_due(wool, @day)) }
   @deck.fetch_washing(@day)
+  @deck.fetch_knitting(@day)
   @deck.deal(edit @rng)
   @queue = queue_for(@season.days[@day])
 }

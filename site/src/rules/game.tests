@@ -1,4 +1,4 @@
-import ./samples { game_with, rent_out, yarn_in }
+import ./samples { game_with, monday_evening, rent_out, yarn_in }
 
 const troll_hat = Hat { size: 6, wool: :merino }
 const fox_hat = Hat { size: 4, wool: :merino }
@@ -129,4 +129,63 @@ test "each pom-pom gives one ball, on the morning that it leaves the wash" {
       expect yarn_in(game) == balls
     }
   }
+}
+
+test "an order is paid for at once, and takes only the yarn that it needs" {
+  var game = monday_evening()
+  game.play(:unravel(1))
+  expect yarn_in(game) == [6, 0, 0] and game.basket.quote(fox_hat).price == 9
+  game.play(:order(Hat { size: 4, wool: :lambswool, style: :wizard }))
+  expect game.till == 28 and game.entry.spent == 4 and yarn_in(game) == [2, 0, 0]
+}
+
+test "an ordered hat is out of reach for two nights, and then comes at the size ordered" {
+  hat = Hat { size: 7, wool: :lambswool }
+  var game = monday_evening()
+  for move in [Move.order(hat), :open, :close] {
+    game.play(move)
+    expect game.deck.cards[8..] == [Card { hat, place: :needles(2) }] and game.till == 24
+    expect not game.allows(:wash(8)) and not game.allows(:unravel(8))
+    expect game.allows(:order(hat)) == (move is :close)
+  }
+
+  game.play(:open)
+  expect game.deck.cards[8].hat == hat and game.deck.cards[8].place is :pile | :hand(_)
+  game.play(:close)
+  expect yarn_in(game) == [0, 0, 0]
+  game.play(:open)
+  expect yarn_in(game) == [0, 0, 1] and game.deck.cards.size == 9
+}
+
+test "a hat that's ready is dealt that very morning, and a wizard hat doesn't count it before" {
+  wizard = Hat { size: 5, wool: :cashmere, style: :wizard }
+  var game = game_with([wizard], [Day { visitors: [] }, Day { visitors: [:human] }])
+  for move in [Move.close, :order(doll_hat), :open] { game.play(move) }
+  expect rent_out(edit game, wizard) == 8 and game.deck.hat_in(0) is none
+  for move in [Move.close, :open] { game.play(move) }
+  expect game.deck.hat_in(0) == doll_hat
+}
+
+test "one order is taken each evening, for a real hat, from someone who can pay" {
+  gnome_hat = Hat { size: 3, wool: :cashmere }
+  var game = game_with([], [])
+  expect game.play(:order(doll_hat)) fails Refusal.wrong_time
+  game.play(:close)
+  expect game.play(:order(Hat { ..doll_hat, size: 0 })) fails Refusal.wrong_size
+  expect game.play(:order(Hat { ..gnome_hat, style: :deerstalker })) fails Refusal.too_dear
+  expect game.allows(:order(gnome_hat))
+  game.play(:order(doll_hat))
+  expect game.play(:order(doll_hat)) fails Refusal.second_order
+}
+
+test "the last order is taken two nights before the last day" {
+  var game = game_with([], [])
+  while game.day < 12 {
+    for move in [Move.close, :open] { game.play(move) }
+  }
+
+  game.play(:close)
+  if each(false, true) { game.play(:order(doll_hat)) }
+  for move in [Move.open, :close] { game.play(move) }
+  expect game.play(:order(doll_hat)) fails Refusal.too_late
 }

@@ -1,4 +1,5 @@
 // What a hat is, and who might wear one.
+import json { Json }
 
 pub const largest_size = 7
 
@@ -23,10 +24,10 @@ pub fn Folk.of_size(size: Int) -> Folk? {
 }
 
 // Every wash takes off one size. A wool's pace is the number of nights that it needs for that.
-pub table Wool | label: Str  | nights: Int | fee: Int {
-  lambswool    | "Lambswool" | 1           | 3
-  merino       | "Merino"    | 2           | 5
-  cashmere     | "Cashmere"  | 3           | 8
+pub table Wool | label: Str  | nights: Int | fee: Int | ball_price: Int {
+  lambswool    | "Lambswool" | 1           | 3        | 1
+  merino       | "Merino"    | 2           | 5        | 2
+  cashmere     | "Cashmere"  | 3           | 8        | 3
 }
 
 // `markup` is what the style adds to a hat's price.
@@ -39,6 +40,7 @@ pub table Style | label: Str    | markup: Int | trick: Str {
 }
 
 pub data Hat { size: HatSize, wool: Wool, style: Style = :bobble }
+pub Hat is Json
 
 pub fn Hat.name(self) -> Text { "{@wool.label} {@style.label}" }
 

@@ -2,6 +2,7 @@
 import ./deck { slots }
 import ./game { Game }
 import ./hats { Hat, Wool }
+import ./rival
 import ./season { Day, Season, season_days }
 
 // A game in which nobody comes after the days that are given.
@@ -22,3 +23,10 @@ pub fn rent_out(edit game: Game, hat: Hat) -> Int {
 
 // The balls of lambswool, merino and cashmere in the basket.
 pub fn yarn_in(game: Game) -> List<Int> { Wool.all.map(wool => game.basket.balls(wool)) }
+
+// Season 1, once Aunt Purl has played its first day. The till has 32, and the basket is empty.
+pub fn monday_evening() -> Game {
+  var game = Game(Season(1))
+  while game.phase is :trading { game.play(rival.next_move(game)) }
+  game
+}

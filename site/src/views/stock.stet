@@ -23,13 +23,14 @@ fn rows_for(shop: Game) -> List<Row> {
   rows
 }
 
-table place_name(place: Place) -> Str {
-  :pile    => "Pile"
-  :hand(_) => "Hand"
-  :aside   => "Set aside"
-  :worn    => "Rented out"
-  :wash(_) => "In the wash"
-  :gone    => "Gone"
+table place_name(place: Place) -> Text {
+  :needles(ready_on) => "On the needles, ready {short_date(ready_on)}"
+  :pile              => "Pile"
+  :hand(_)           => "Hand"
+  :aside             => "Set aside"
+  :worn              => "Rented out"
+  :wash(_)           => "In the wash"
+  :gone              => "Gone"
 }
 
 // The routes are the latest evening's plan, by card. There are none on the first day.
