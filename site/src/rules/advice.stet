@@ -46,6 +46,13 @@ pub fn outlook_for(game: Game) -> Outlook {
       and cannot_do_better(card, result.routes[id], game.day, result.unmet)
   }
 
+  // Nothing is planned for a hat while it's on the needles.
+  claim every id, card in game.deck.cards {
+    if card.place is :needles(ready_on) {
+      every stop in result.routes[id] { stop.day >= ready_on }
+    }
+  }
+
   // `unmet` is just the forecast, less those whom the routes serve.
   claim is_shared_out(forecast(game), result.routes, result.unmet)
 
@@ -187,14 +194,15 @@ fn route_cards(game: Game, edit unmet: List<Day>) -> List<List<Stop>> {
 }
 
 // The dearest wools choose first, and then the smallest hats, which have the fewest chances.
-// Tonight's purchases come last, so that each keeps the route that it was sold with.
+// Tonight's purchases and order come last, so that each keeps the route that it was sold with.
 fn choosing_order(game: Game) -> List<Size> {
   claim result.size == game.deck.cards.size and result.all_distinct(id => id)
   claim every id: Size { result.has(id) == (id < game.deck.cards.size) }
 
   cards = game.deck.cards
   var ids: List<Size> = List.filled_by(cards.size, id => id)
-  ids[..cards.size - game.bought.size].sort_by(id => (-cards[id].hat.wool.fee, cards[id].hat.size))
+  newcomers = game.bought.size + (if game.tonights_order() is none { 0 } else { 1 })
+  ids[..cards.size - newcomers].sort_by(id => (-cards[id].hat.wool.fee, cards[id].hat.size))
   ids
 }
 
@@ -205,6 +213,7 @@ fn route_of(card: Card, today: Size, days: [Day]) -> List<Stop> {
 
   match card.place {
     :gone => []
+    :needles(ready_on) => best_route(card.hat.size, card.hat.wool, ready_on, days)
     :wash(back_on) => best_route(card.hat.size - 1, card.hat.wool, back_on, days)
     else => best_route(card.hat.size, card.hat.wool, today, days)
   }

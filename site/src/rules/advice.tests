@@ -1,7 +1,7 @@
 import ./game { Move }
 import ./hats { Style, Wool }
 import ./rival
-import ./samples { game_with, rent_out }
+import ./samples { game_with, monday_evening, rent_out }
 import ./season { Season, SeasonNumber }
 
 const giant_hat = Hat { size: 7, wool: :merino }
@@ -49,6 +49,40 @@ test "an unraveled hat leaves its visitors to the offers" {
   game.play(:unravel(0))
   expect outlook_for(game).routes[0].is_empty()
   expect outlook_for(game).offers[0].route == [Stop { day: 1, size: 7, gain: 5 }]
+}
+
+test "a hat on the needles is counted at its full size, from the day that it's ready" {
+  giant = Day { visitors: [:giant] }
+  var game = first_evening([], [giant, giant, giant, giant])
+  game.play(:order(Hat { size: 7, wool: :lambswool }))
+  if each(false, true) {
+    for move in [Move.open, :close] { game.play(move) }
+  }
+
+  expect outlook_for(game).routes == [[Stop { day: 2, size: 7, gain: 3 }]]
+}
+
+test "no offer counts on the visitors of a hat that's been ordered" {
+  var game = monday_evening()
+  expect outlook_for(game).best_buy(game) == 1 and outlook_for(game).offers[1].profit() == 5
+  game.play(:order(Hat { size: 5, wool: :cashmere }))
+  outlook = outlook_for(game)
+  expect game.till == 32 - 16 and outlook.routes[8] == [Stop { day: 4, size: 5, gain: 16 }]
+  expect outlook.offers[1].route.is_empty() and outlook.offers[1].profit() == -11
+  expect outlook.best_buy(game) is none
+}
+
+test "an order takes its turn with the night's purchases, and next evening goes by its wool" {
+  plain_hat = Hat { size: 1, wool: :lambswool }
+  order = Move.order(Hat { size: 1, wool: :cashmere })
+  (moves, next_gains) = each(([Move.buy(0), order], [3, 0, 8]), ([order, Move.buy(0)], [3, 8, 0]))
+  var days = List.filled(3, Day { visitors: [], offers: [plain_hat] })
+  days.push(Day { visitors: [:mouse, :mouse] })
+  var game = first_evening([plain_hat], days)
+  for move in moves { game.play(move) }
+  expect outlook_for(game).routes.map(stops => stops.size) == [1, 1, 0]
+  for move in [Move.open, :close] { game.play(move) }
+  expect outlook_for(game).routes.map(stops => worth(stops)) == next_gains
 }
 
 test "each visitor gets one hat, and the rest are left over" {

@@ -22,11 +22,16 @@ spec fn size_when_dry(card: Card) -> Int {
 }
 
 spec fn day_when_dry(card: Card, today: Int) -> Int {
-  if card.place is :wash(back_on) { back_on } else { today }
+  match card.place {
+    :needles(ready_on) => ready_on
+    :wash(back_on) => back_on
+    else => today
+  }
 }
 
-// The card can make each stop: it's dry by then, and has lost a size in every wash, counting one
-// that it's in now. It's either washed clean, or rented to someone who takes that size on that day.
+// The card can make each stop: it's knitted and dry by then, and has lost a size in every wash,
+// counting one that it's in now. It's either washed clean, or rented to someone who takes that size
+// on that day.
 pub spec fn can_make(card: Card, route: [Stop], today: Int, days: [Day]) -> Bool {
   every washes, stop in route {
     wool = card.hat.wool
