@@ -1,24 +1,25 @@
-// The evening's advice. The shop's own hats are matched with the forecast first, and each offer is
-// then judged by the visitors who are left.
+// The evening's advice. The shop's own hats are matched with the forecast first, and each offer or
+// order is then judged by the visitors who are left.
 import ./deck { Card }
 import ./game { Game, soap_price }
-import ./hats { Folk, Hat }
+import ./hats { Folk, Hat, Wool }
 import ./route { Stop, best_route, can_follow, worth, worth_by }
 import ./season { Day, forecast_days, last_day, season_days }
 import ./sound_plan {
   can_make, cannot_do_better, coming, is_left_by, is_part_of, is_shared_out, most_for,
   never_runs_dry, served_by,
 }
+import ./yarn
 
-pub data Advice { hat: Hat, route: List<Stop> }
+pub data Advice { hat: Hat, price: Int, route: List<Stop> }
 
 pub fn Advice.profit(self) -> Int {
   claim result == @net_gain()
 
-  worth(@route) - @hat.price()
+  worth(@route) - @price
 }
 
-spec fn Advice.net_gain(self) -> Int { route.total_gain(@route) - @hat.price() }
+spec fn Advice.net_gain(self) -> Int { route.total_gain(@route) - @price }
 
 pub data Outlook {
   routes: List<List<Stop>>,  // A route for each card of the deck.
@@ -29,6 +30,7 @@ pub data Outlook {
 pub fn outlook_for(game: Game) -> Outlook {
   require game.phase is :evening
   claim result.offers.map(advice => advice.hat) == game.today().offers
+  claim every advice in result.offers { advice.price == advice.hat.price() }
   claim is_part_of(result.unmet, game.season.days)
   claim every advice in result.offers {
     can_follow(advice.route, advice.hat.size, advice.hat.wool, game.day, result.unmet)
@@ -77,18 +79,32 @@ pub fn outlook_for(game: Game) -> Outlook {
   Outlook { routes, unmet, offers }
 }
 
-// Whether the till covers this offer, and then each night's soap for it and the shop's own hats.
+// The advice on ordering this hat tonight. The basket's yarn counts as free.
+pub fn Outlook.advise_order(self, hat: Hat, game: Game) -> Advice {
+  spec ready_on = game.day + yarn.knitting_nights
+  claim result.hat == hat and result.price == game.basket.quote(hat).price
+  claim can_follow(result.route, hat.size, hat.wool, ready_on, @unmet)
+  claim route.total_gain(result.route) == route.most_to_gain(hat.size, hat.wool, ready_on, @unmet)
+
+  // It never counts on the hat before it's ready.
+  claim every stop in result.route { stop.day >= ready_on }
+
+  stops = best_route(hat.size, hat.wool, game.ready_day(), @unmet)
+  Advice { hat, price: game.basket.quote(hat).price, route: stops }
+}
+
+// Whether the till covers this new hat, and then each night's soap for it and the shop's own hats.
 pub fn Outlook.can_afford(self, advice: Advice, till: Int) -> Bool {
-  claim result == never_runs_dry(till - advice.hat.price(), @routes, advice.route)
+  claim result == never_runs_dry(till - advice.price, @routes, advice.route)
 
   for night in 0..season_days {
-    if till + @gain_with(advice, night) < advice.hat.price() { return false }
+    if till + @gain_with(advice, night) < advice.price { return false }
   }
 
   true
 }
 
-// What the shop's hats and this offer will have gained by the end of a night.
+// What the shop's hats and this new one will have gained by the end of a night.
 fn Outlook.gain_with(self, advice: Advice, night: Int) -> Int {
   claim result == sound_plan.gain_until(night, @routes, advice.route)
 
@@ -103,12 +119,12 @@ pub fn Outlook.best_buy(self, game: Game) -> Size? {
 
   // Whoever buys it, and follows the plan, is never left without a coin for a wash.
   claim if result is some(pick) {
-    never_runs_dry(game.till - @offers[pick].hat.price(), @routes, @offers[pick].route)
+    never_runs_dry(game.till - @offers[pick].price, @routes, @offers[pick].route)
   }
 
   // Nothing else that the shop can afford is better. Of two that tie, it picks the first.
   claim every offer, advice in @offers {
-    has_soap = never_runs_dry(game.till - advice.hat.price(), @routes, advice.route)
+    has_soap = never_runs_dry(game.till - advice.price, @routes, advice.route)
     if game.is_legal(:buy(offer)) and has_soap and advice.net_gain() > 0 {
       result is some(pick) and (advice.net_gain(), -offer) <= (@offers[pick].net_gain(), -pick)
     }
@@ -129,6 +145,36 @@ pub fn Outlook.best_buy(self, game: Game) -> Size? {
   }
 
   best
+}
+
+// The most profitable bobble hat that the shop can order, soap and all, if any makes a profit.
+pub fn Outlook.best_order(self, game: Game) -> Hat? {
+  claim if result is some(pick) { pick.style is :bobble and @is_worth_ordering(pick, game) }
+
+  // No other is better. Of two that tie, it picks the smaller, and then the cheaper wool.
+  claim every hat: Hat {
+    if hat.style is :bobble and @is_worth_ordering(hat, game) {
+      result is some(pick)
+        and (@advise_order(hat, game).net_gain(), -hat.size, -hat.wool.ball_price)
+          <= (@advise_order(pick, game).net_gain(), -pick.size, -pick.wool.ball_price)
+    }
+  }
+
+  bobble_hats
+    .filter(hat => @is_worth_ordering(hat, game))
+    .min_by(hat => (-@advise_order(hat, game).profit(), hat.size, hat.wool.ball_price))
+}
+
+const bobble_hats: List<Hat> =
+  Folk.all.flat_map(folk => Wool.all.map(wool => Hat { size: folk.size, wool }))
+
+fn Outlook.is_worth_ordering(self, hat: Hat, game: Game) -> Bool {
+  spec shown = @advise_order(hat, game)
+  spec has_soap = never_runs_dry(game.till - shown.price, @routes, shown.route)
+  claim result == (game.is_legal(:order(hat)) and has_soap and shown.net_gain() > 0)
+
+  advice = @advise_order(hat, game)
+  advice.profit() > 0 and game.order_refusal(hat) is none and @can_afford(advice, game.till)
 }
 
 // The cards whose routes begin with a wash tonight.
@@ -246,5 +292,5 @@ fn cross_off(stop: Stop, edit unmet: List<Day>) {
 }
 
 fn advise(hat: Hat, today: Size, unmet: [Day]) -> Advice {
-  Advice { hat, route: best_route(hat.size, hat.wool, today, unmet) }
+  Advice { hat, price: hat.price(), route: best_route(hat.size, hat.wool, today, unmet) }
 }

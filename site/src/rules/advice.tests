@@ -193,6 +193,88 @@ test "the best buy leaves soap for the shop's own hats, unless a fee comes in fi
   expect outlook.best_buy(game) == best
 }
 
+// An order's price, its route and its profit.
+fn order_slip(hat: Hat, game: Game) -> (Int, Text, Int) {
+  advice = outlook_for(game).advise_order(hat, game)
+  stops = advice.route.map(stop => "{season.short_date(stop.day)} {stop.errand()} {stop.gain}")
+  (advice.price, stops.join(", "), advice.profit())
+}
+
+test "an order's route starts on its ready day, so it misses a visitor whom an offer serves" {
+  game = monday_evening()
+  offer = outlook_for(game).offers[3]
+  expect offer.hat == Hat { size: 3, wool: :lambswool, style: :topper }
+  expect offer.route[0] == Stop { day: 1, size: 3, gain: 3 }
+  expect order_slip(offer.hat, game) == (6, "Fri 5 wash -1, Mon 6 wash -1, Tue 7 mouse 3", -5)
+}
+
+test "the advice on an order counts the style's markup, and the basket's yarn as free" {
+  var game = monday_evening()
+  expect order_slip(giant_hat, game) == (15, "Thu 4 giant 5, Mon 6 troll 5", -5)
+  expect order_slip(Hat { ..giant_hat, style: :topper }, game).0 == 17
+  game.play(:unravel(2))
+  expect order_slip(giant_hat, game) == (5, "Thu 4 giant 5, Mon 6 troll 5", 5)
+}
+
+test "the best order is the most profitable bobble hat, until a hat has been ordered" {
+  var game = monday_evening()
+  mouse_hat = Hat { size: 1, wool: :cashmere }
+  expect outlook_for(game).best_order(game) == mouse_hat
+  expect order_slip(mouse_hat, game) == (4, "Wed 3 mouse 8", 4)
+  game.play(:order(giant_hat))
+  expect outlook_for(game).best_order(game) is none
+}
+
+test "the best order passes over a better hat that would leave nothing for soap" {
+  var game = Game(Season(29))
+  game.play(:close)
+  outlook = outlook_for(game)
+  (gnome_hat, fox_hat) = (Hat { size: 3, wool: :cashmere }, Hat { size: 4, wool: :lambswool })
+  expect order_slip(gnome_hat, game) == (10, "Thu 4 gnome 8, Tue 7 doll 8", 6)
+  expect game.allows(:order(gnome_hat)) and outlook.to_wash(game.day) == [0]
+  expect not outlook.can_afford(outlook.advise_order(gnome_hat, game), game.till)
+  expect outlook.best_order(game) == fox_hat and order_slip(fox_hat, game) is (5, _, 4)
+}
+
+test "of two orders that tie, the best is the smaller, and then the cheaper wool" {
+  (day, best, runner_up) = each(
+    (
+      Day { visitors: [:fox, :doll], party: :fox },
+      Hat { size: 2, wool: :cashmere },
+      Hat { size: 4, wool: :lambswool },
+    ),
+    (
+      Day { visitors: [:fox], party: :fox },
+      Hat { size: 4, wool: :lambswool },
+      Hat { size: 4, wool: :merino },
+    ),
+  )
+
+  game = first_evening([], [day, day, day])
+  expect order_slip(best, game).2 == 1 and order_slip(runner_up, game).2 == 1
+  expect outlook_for(game).best_order(game) == best
+}
+
+test "an order that only breaks even isn't the best order" {
+  // A human's lambswool hat costs 6, and earns that at a party. No other hat does better.
+  fair = Day { visitors: [:human], party: :human }
+  game = first_evening([], [fair, fair, fair])
+  expect order_slip(Hat { size: 5, wool: :lambswool }, game) == (6, "Wed 3 human 6", 0)
+  expect outlook_for(game).best_order(game) is none
+}
+
+test "the last order of a season can only serve the last day" {
+  var game = Game(Season(1))
+  game.play(:close)
+  while game.day < 12 {
+    for move in [Move.open, :close] { game.play(move) }
+  }
+
+  hat = Hat { size: 7, wool: :lambswool }
+  expect game.allows(:order(hat)) and order_slip(hat, game) == (8, "Fri 15 giant 6", -2)
+  expect outlook_for(game).best_order(game) is none
+}
+
 test "the advice knows no more than the forecast shows" {
   (arrival, stops) = each((7, 1), (8, 0))
   var days = List.filled(arrival, Day { visitors: [], offers: [giant_hat] })
