@@ -325,12 +325,39 @@ test "following the plan for every hat makes the promised takings, and misses ju
   handful: Handful,
   evening: Evening,
 ) {
+  expect_plan_to_pay(traded_until(evening, number, handful))
+}
+
+test "the plan still pays what it promised when a hat is on the needles" (
+  number: SeasonNumber,
+  handful: Handful,
+  evening: Evening,
+  wearer: Folk,
+  wool: Wool,
+  is_a_day_later: Bool,
+) {
+  var game = traded_until(evening, number, handful[..min(handful.size, 4)])
+  game.play(:order(Hat { size: wearer.size, wool })) catch :too_dear | :too_late { return }
+  if is_a_day_later {
+    for move in [Move.open, :close] { game.play(move) }
+  }
+
+  // The plan ignores the till, so it can only be followed if the order has left enough for soap.
+  if can_play_out(game) { expect_plan_to_pay(game) }
+}
+
+fn traded_until(evening: Evening, number: SeasonNumber, handful: [(Folk, Wool, Style)]) -> Game {
   stock = handful.map(((folk, wool, style)) => Hat { size: folk.size, wool, style })
   var game = game_with(stock, Season(number).days)
   while game.day < evening or game.phase is :trading {
     game.play(if game.phase is :evening { :open } else { rival.next_move(game) })
   }
 
+  game
+}
+
+fn expect_plan_to_pay(take game: Game) {
+  evening = game.day
   plan = outlook_for(game)
   var promised = game.till + plan.routes.sum(stops => worth(stops))
   wash_as_planned(plan, edit game)
@@ -346,10 +373,11 @@ test "following the plan for every hat makes the promised takings, and misses ju
   expect game.till == promised
 }
 
-test "an offer is called affordable just when it can be bought and the plan played out" (
+test "an offer or order is called affordable just when it can be had and the plan played out" (
   number: SeasonNumber,
   handful: Handful,
   evening: Evening,
+  order: (Folk, Wool),
 ) {
   // Bobble hats have no tricks to top up the till, and a fifth hat is left for the purchase.
   stock = handful[..min(handful.size, 4)].map(((folk, wool, _)) => Hat { size: folk.size, wool })
@@ -363,12 +391,21 @@ test "an offer is called affordable just when it can be bought and the plan play
 
   outlook = outlook_for(game)
   for offer, advice in outlook.offers {
-    expect outlook.can_afford(advice, game.till) == can_buy_and_play_out(offer, game)
+    expect outlook.can_afford(advice, game.till) == can_pay_and_play_out(:buy(offer), game)
+  }
+
+  if game.ready_day() <= last_day {
+    advice = outlook.advise_order(Hat { size: order.0.size, wool: order.1 }, game)
+    expect outlook.can_afford(advice, game.till) == can_pay_and_play_out(:order(advice.hat), game)
   }
 }
 
-fn can_buy_and_play_out(offer: Int, take game: Game) -> Bool {
-  game.play(:buy(offer)) catch :too_dear { return false }
+fn can_pay_and_play_out(move: Move, take game: Game) -> Bool {
+  game.play(move) catch :too_dear { return false }
+  can_play_out(game)
+}
+
+fn can_play_out(take game: Game) -> Bool {
   plan = outlook_for(game)
   loop {
     wash_as_planned(plan, edit game) catch :too_dear { return false }
