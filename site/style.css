@@ -56,8 +56,8 @@ button.primary { border-color: #b9851a; background: var(--gold); color: var(--in
 button.primary:hover { background: #ffcd57; }
 
 @media (min-width: 981px) {
-  .board { grid-template-rows: auto 1fr; }
-  .sidelines { position: sticky; top: 12px; grid-row: span 2; }
+  .board { grid-template-rows: auto auto 1fr; }
+  .sidelines { position: sticky; top: 12px; grid-row: span 3; }
 }
 
 @media (max-width: 980px) {

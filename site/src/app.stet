@@ -13,6 +13,7 @@ import ./views/stall { Stall }
 import ./views/stock { Stock }
 import ./views/top_bar { TopBar }
 import ./views/washing_line { WashingLine }
+import ./views/yarn_basket { YarnBasket }
 
 view Page() {
   shop = session.current
@@ -39,6 +40,7 @@ view Board(shop: Game) {
       <Forecast shop={shop} outlook={session.outlook} trail={session.shown_trail}/>
       <WashingLine evening={session.latest_evening} today={shop.day}/>
     </aside>
+    <YarnBasket basket={shop.basket}/>
     <Stock shop={shop} routes={session.routes}/>
   </main>
 }

@@ -481,3 +481,25 @@ test "whatever page size is chosen for a large deck, that many rows show and the
     expect tab.value("Rows per page") == "{page_size}"
   }
 }
+
+fn basket(tab: BrowserTab) -> Text { tab.texts(css(".basket li")).join(", ") }
+
+test "each Unravel button says what it gives, which goes in the basket" {
+  tab = first_evening()
+  button = "Unravel the size 5 merino bobble hat"
+  expect basket(tab) == "0 lambswool, 0 merino, 0 cashmere"
+  expect tab.texts(css(`[aria-label^="Unravel"]`)) == [6, 5, 5, 4].map(it => "Unravel +{it}")
+  expect tab.attribute(button, "aria-description") == "Gives 5 balls of merino"
+  tab.click(button)
+  expect basket(tab) == "0 lambswool, 5 merino, 0 cashmere"
+  expect tab.count(css(".basket .picture .ball")) == 5
+  expect tab.count(css(".basket .picture .wool-merino .ball")) == 5
+}
+
+test "the basket shows by day, and gains a ball on the morning of a pom-pom" {
+  tab = first_evening()
+  for key in ["o", "c", "o", "c"] { tab.press(key) }
+  expect basket(tab) == "0 lambswool, 0 merino, 0 cashmere"
+  tab.press("o")
+  expect tab.is_visible("Thursday") and basket(tab) == "0 lambswool, 0 merino, 1 cashmere"
+}

@@ -2,6 +2,7 @@
 import fields
 import extra/data_table
 import ../art/hat_art { HatPicture }
+import ../art/yarn_art { BallPicture }
 import ../rules/deck { Card, Place }
 import ../rules/game { Game, soap_price }
 import ../rules/route { Stop }
@@ -60,7 +61,7 @@ pub view Stock(shop: Game, routes: List<List<Stop>>) {
     </header>
     <p class="note">
       "Hats that fit nobody clog your hand. In the evening, you can wash a clean one to shrink it "
-      "on purpose, or unravel it for good."
+      "on purpose, or unravel it for its yarn."
     </p>
     <data_table.Table
       table={@listing}
@@ -121,8 +122,9 @@ view Chores(shop: Game, id: Int, card: Card) {
   <button
     class="small ghost"
     aria-label="Unravel the {card.hat.description()}"
+    aria-description="Gives {card.hat.size.with_noun("ball", "balls")} of {card.hat.wool.name}"
     on.click={if is_single(event) { session.play(:unravel(id)) }}
   >
-    "Unravel"
+    "Unravel +{card.hat.size}" <BallPicture wool={card.hat.wool}/>
   </button>
 }
