@@ -34,3 +34,28 @@ test "only a mouse's hat is said to end as a pom-pom" {
   expect trail_for(:hand(0), game, none)?.caption
     == "Washed tonight, the size {size} lambswool bobble hat {fate}."
 }
+
+test "an order's thread starts on its ready day, both before it's ordered and on the needles" {
+  gnome = Day { visitors: [:gnome] }
+  var game = game_with([], List.filled(6, gnome))
+  hat = Hat { size: 4, wool: :merino }
+  game.play(:close)
+  chosen = trail_for(:order(hat), game, outlook_for(game)) else panic("it has no thread")
+  expect chosen.bends(game.day) == [(2, 4), (3, 4), (5, 3), (5, 3), (7, 2), (15, 2)]
+  expect chosen.caption
+    == "The advice finds 1 visitor for the size 4 merino bobble hat. It's ready on Wed 3."
+
+  game.play(:order(hat))
+  expect trail_for(each(Spotlight.card(0), :order(fox_hat)), game, outlook_for(game)) == chosen
+  for move in [Move.open, :close] { game.play(move) }
+  expect trail_for(:card(0), game, outlook_for(game))?.bends(game.day) == chosen.bends(0)
+}
+
+test "a hat that would come after the season has no thread" {
+  var game = game_with([], [])
+  game.play(:close)
+  while game.phase is :evening {
+    expect (trail_for(:order(fox_hat), game, outlook_for(game)) is none) == (game.day == 13)
+    for move in [Move.open, :close] { game.play(move) }
+  }
+}
