@@ -49,6 +49,7 @@
 .felt dialog { background: var(--paper); color: var(--ink); }
 .panel h2 { font-size: 1.15rem; font-weight: 700; }
 .note { color: var(--faded-ink); font-size: 0.82rem; line-height: 1.35; }
+.notice { padding: 6px 12px; border-radius: 8px; background: #fbe6ad; font-size: 0.88rem; }
 
 button:not(.plain, .ghost, .primary, th *) { background: #f0e1c0; color: var(--ink); }
 button:not(.plain, .ghost, .primary, th *):enabled:hover { background: #e6d2a6; }

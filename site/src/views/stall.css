@@ -36,22 +36,7 @@ header > div { flex: 1 1 15rem; }
 
 .stamp { align-self: center; padding: 4px 10px; border: 3px double; border-radius: 6px; color: var(--gain); font-weight: 700; rotate: -5deg; animation: stamp 0.2s; }
 
-.reminder, .shortfall { padding: 6px 12px; border-radius: 8px; background: #fbe6ad; font-size: 0.88rem; }
-
-.slip { display: flex; flex: 1; flex-direction: column; gap: 3px; font-size: 0.8rem; }
-.slip li { display: flex; align-items: center; gap: 5px; padding: 0 3px; }
-.when { flex: none; width: 3.5em; color: var(--faded-ink); white-space: nowrap; }
-.what { flex: 1; overflow: hidden; text-overflow: ellipsis; white-space: nowrap; }
-.slip .price { margin-top: auto; color: var(--faded-ink); }
-.slip .verdict { padding-top: 3px; border-top: 2px dashed var(--thread); color: var(--faded-ink); font-size: 1rem; font-weight: 700; }
-.slip .gains { color: var(--gain); }
-
 @keyframes stamp { from { opacity: 0; scale: 2; } }
-
-@media (max-width: 1160px) {
-  .slip { font-size: 0.72rem; }
-  .slip li { gap: 3px; padding: 0; }
-}
 
 @media (max-width: 640px) {
   header > div { flex-basis: 100%; }

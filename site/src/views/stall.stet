@@ -2,12 +2,11 @@
 import icons { Icon }
 import ../rules/advice { Advice, Outlook }
 import ../rules/game { Game }
-import ../rules/route { Stop }
-import ../rules/season { short_date }
 import ../session
+import ./advice_slip { AdviceSlip }
 import ./clicks { is_single }
 import ./hat_card { HatCard }
-import ./tokens { Coins, SizeTag, signed }
+import ./tokens { Coins }
 
 pub view Stall(shop: Game, outlook: Outlook) {
   live best_buy = outlook.best_buy(shop)
@@ -51,7 +50,7 @@ pub view Stall(shop: Game, outlook: Outlook) {
 
 view WashReminder(count: Int) {
   if count > 0 {
-    <p class="reminder">
+    <p class="notice reminder">
       "The plan calls for washing {count.with_noun("clean hat", "clean hats")} tonight. "
       <a href="#deck">"See your deck."</a>
     </p>
@@ -83,33 +82,7 @@ view Offer(shop: Game, offer: Int, advice: Advice, is_best: Bool, is_affordable:
       >
         "Buy for " <Coins amount={hat.price()}/>
       </button>
-      if can_buy and not is_affordable {
-        <p class="shortfall">"You'd run short of coins for soap."</p>
-      }
-      <AdviceSlip advice={advice}/>
+      <AdviceSlip advice={advice} is_short_of_soap={can_buy and not is_affordable}/>
     }
   </li>
-}
-
-view AdviceSlip(advice: Advice) {
-  <ol class="slip">
-    for stop in advice.route key stop.day {
-      <li>
-        <span class="when">"{short_date(stop.day)} "</span>
-        <SizeTag size={stop.size}/>
-        <span class="what">" {stop.errand()} "</span>
-        <span>{signed(stop.gain)}</span>
-      </li>
-    }
-    if advice.route.is_empty() { <li>"No extra trade in sight."</li> }
-    <li class="price">
-      <span class="what">"Price "</span><span>{signed(-advice.hat.price())}</span>
-    </li>
-    <li class="verdict" class.gains={advice.profit() > 0}>
-      <span class="what">
-        if advice.profit() < 0 { "Loss " } else { "Profit " }
-      </span>
-      <span>{signed(advice.profit())}</span>
-    </li>
-  </ol>
 }

@@ -7,7 +7,9 @@ pub view YarnBasket(basket: Basket) {
   <section class="panel basket" aria-labelledby="basket-title">
     <header>
       <h2 id="basket-title">"The yarn basket"</h2>
-      <p class="note">"Unraveled hats and pom-poms give yarn. The knitter only takes orders in the evening."</p>
+      <p class="note">
+        "Unraveled hats and pom-poms give yarn. The knitter only takes orders in the evening."
+      </p>
     </header>
     <BasketPicture basket={basket} class="picture"/>
     <ul>
