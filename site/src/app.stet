@@ -7,6 +7,7 @@ import ./rules/game { Game }
 import ./session
 import ./views/forecast { Forecast }
 import ./views/hand { Hand }
+import ./views/order_form { OrderForm }
 import ./views/results { Results }
 import ./views/shop_floor { ShopFloor }
 import ./views/stall { Stall }
@@ -31,6 +32,7 @@ view Board(shop: Game) {
     <div class="play-area">
       if session.outlook is some(outlook) {
         <Stall shop={shop} outlook={outlook}/>
+        <OrderForm shop={shop} outlook={outlook}/>
       } else {
         <ShopFloor shop={shop}/>
         <Hand shop={shop}/>

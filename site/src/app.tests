@@ -1,6 +1,6 @@
 // Season 1 opens with a giant, a gnome, a doll and a mouse, and a hand of sizes 5, 2, 1, 7 and 4.
 import json
-import test_tabs { BrowserTab, css, open_tab, wait }
+import test_tabs { BrowserTab, css, open_tab, role, wait }
 import ./rules/diary { Diary }
 import ./rules/game { Move }
 import ./rules/rival
@@ -139,7 +139,7 @@ test "the advice shows each hat at the size that it will have on the day" {
     == ["Thu 4 size 7 giant +8", "Wed 8 size 6 troll +8", "Price −16", "Profit 0"]
   expect tab.texts(css(".offer:nth-child(4) .slip li"))[..3]
     == ["Tue 2 size 3 gnome +3", "Mon 6 size 2 wash −1", "Tue 7 size 1 mouse +3"]
-  expect tab.texts(css(".verdict")) == ["Profit 0", "Profit +5", "Loss −4", "Profit 0"]
+  expect tab.texts(css(".offer .verdict")) == ["Profit 0", "Profit +5", "Loss −4", "Profit 0"]
   expect tab.texts(css(".offer:has(.rosette) .verdict")) == ["Profit +5"]
   expect tab.attribute(css(".yarn"), "points") == "21,115 189,115 315,153 651,153"
 }
@@ -412,7 +412,7 @@ test "a season can be replayed from its results" {
 fn found_by_tabbing(tab: BrowserTab) -> Set<Text> {
   var found = Set<Text>()
   tab.focus("New season")
-  for _ in 1..tab.count(css(`a, button:enabled, [tabindex="0"]`)) {
+  for _ in 1..tab.count(css(`a, button:enabled, input:checked:enabled, [tabindex="0"]`)) {
     tab.press("tab")
     for text in tab.texts(css(`.caption, [role="tooltip"]`)) { found.add(text) }
   }
@@ -439,7 +439,7 @@ test "on every screen, the keyboard finds each tip and thread that the pointer d
   expect tab.count(css(`[data-tip]:not(button, [tabindex="0"])`)) == 0
 
   found = found_by_tabbing(tab)
-  for list in [".hand", ".offers", ".washing-line", "#deck tbody"] {
+  for list in [".hand", ".offers", ".pattern", ".washing-line", "#deck tbody"] {
     for position in 1..=tab.count(css("{list} .picture")) {
       tab.hover(css("{list} > :nth-child({position}) .picture"))
       expect found.has(tab.texts(css(".caption"))[0])
@@ -502,4 +502,121 @@ test "the basket shows by day, and gains a ball on the morning of a pom-pom" {
   expect basket(tab) == "0 lambswool, 0 merino, 0 cashmere"
   tab.press("o")
   expect tab.is_visible("Thursday") and basket(tab) == "0 lambswool, 0 merino, 1 cashmere"
+}
+
+fn choose(tab: BrowserTab, size: Int, wool: Str, style: Str = "bobble hat") {
+  tab.click("Size {size}")
+  tab.click(role(:radio, wool))
+  tab.click(role(:radio, style))
+}
+
+fn order_slip(tab: BrowserTab) -> Text { tab.texts(css(".order .slip li")).join(", ") }
+
+test "the order form shows the chosen hat's card, yarn, price, ready day, route and profit" {
+  tab = first_evening()
+  choose(tab, 7, "Merino")
+  expect tab.texts(css(".pattern :is(.size-tag, span.wool, .style)"))
+    == ["size 7", "Merino", "bobble hat"]
+  expect tab.texts(css(".terms > :is(p, button)"))
+    == ["Ready on Wed 3", "0 balls from the basket, 7 bought at 2 each", "Order for 15"]
+  expect order_slip(tab) == "Thu 4 size 7 giant +5, Mon 6 size 6 troll +5, Price −15, Loss −5"
+  choose(tab, 7, "Merino", style: "top hat")
+  expect tab.is_visible("Order the size 7 merino top hat for 17")
+  choose(tab, 3, "Lambswool", style: "top hat")
+  expect order_slip(tab)
+    == "Fri 5 size 3 wash −1, Mon 6 size 2 wash −1, Tue 7 size 1 mouse +3, Price −6, Loss −5"
+}
+
+test "one click selects the best order and draws its thread, without ordering it" {
+  tab = first_evening()
+  tab.click("Best order size 1 cashmere bobble hat for 4, profit +4")
+  expect tab.is_checked("Size 1") and tab.is_checked(role(:radio, "Cashmere")) and till(tab) == "32"
+  expect order_slip(tab) == "Wed 3 size 1 mouse +8, Price −4, Profit +4"
+  expect tab.attribute(css(".yarn"), "points") == "105,267 105,267 231,305"
+}
+
+test "an order takes its yarn and coins, outlasts a reload, and can be undone" {
+  set_time_limit(120s)
+  tab = first_evening()
+  button = "Order the size 7 merino bobble hat for 5"
+  tab.click("Unravel the size 5 merino bobble hat")
+  choose(tab, 7, "Merino")
+  expect tab.texts(css(".in-basket")) == ["0", "5", "0"]
+  expect tab.is_visible("5 balls from the basket, 2 bought at 2 each")
+  expect order_slip(tab) == "Thu 4 size 7 giant +5, Mon 6 size 6 troll +5, Price −5, Profit +5"
+  tab.click(button)
+  if each(false, true) { tab.reload() }
+  expect till(tab) == "27" and basket(tab) == "0 lambswool, 0 merino, 0 cashmere"
+  expect tab.count(css(".order :is(button, input):enabled")) == 0
+  expect tab.texts(css(".pattern span.wool")) == ["Merino"]
+  expect tab.is_visible("There's no best order to suggest.")
+  expect tab.is_visible("It's on the needles. The knitter takes only one order each evening.")
+
+  tab.click("Undo")
+  choose(tab, 7, "Merino")
+  expect till(tab) == "32" and basket(tab) == "0 lambswool, 5 merino, 0 cashmere"
+  expect not tab.is_disabled(button)
+  tab.click("Undo")
+  expect basket(tab) == "0 lambswool, 0 merino, 0 cashmere"
+  expect tab.is_visible("Unravel the size 5 merino bobble hat")
+}
+
+test "the deck lists a hat on the needles with its ready day, and nothing can be done to it" {
+  tab = first_evening()
+  choose(tab, 5, "Cashmere")
+  tab.click("Order the size 5 cashmere bobble hat for 16")
+  expect tab.texts(css("#deck .wool-cashmere .stop")) == ["Fri 5 human"]
+  expect tab.texts(css(".offer .verdict"))[1] == "Loss −11" and tab.count(css(".rosette")) == 0
+  for key in ["o", "c", "o"] {
+    expect tab.texts(css("#deck .wool-cashmere .place"))
+      == ["On the needles, ready Wed 3", "In the wash"]
+    expect tab.count(css("#deck .wool-cashmere button, .hand .wool-cashmere")) == 0
+    tab.press(key)
+  }
+
+  expect tab.texts(css("#deck .wool-cashmere .place"))[0] is "Hand" | "Pile"
+}
+
+test "the order form warns of running out of soap, and says when the till is too low" {
+  tab = open_tab("/")
+  tab.store(:local, "shrinking-deck", `{"season":29,"moves":["close"]}`)
+  choose(tab, 3, "Cashmere")
+  expect order_slip(tab) == "Thu 4 size 3 gnome +8, Tue 7 size 2 doll +8, Price −10, Profit +6"
+  expect not tab.is_disabled("Order the size 3 cashmere bobble hat for 10")
+  expect tab.texts(css(".order .notice")) == ["You'd run short of coins for soap."]
+  choose(tab, 3, "Cashmere", style: "deerstalker")
+  expect tab.is_disabled("Order the size 3 cashmere deerstalker for 11")
+  expect tab.texts(css(".order .notice")) == ["You can't pay: the till has 10."]
+  tab.click("Best order size 4 lambswool bobble hat for 5, profit +4")
+  expect tab.count(css(".order .notice")) == 0
+}
+
+test "the order form says when it's too late in the season" {
+  set_time_limit(120s)
+  tab = open_tab("/")
+  moves = List.filled_by(25, turn => if turn % 2 == 0 { Move.close } else { Move.open })
+  tab.store(:local, "shrinking-deck", json.encode(Diary { moves }))
+  expect tab.is_visible("Ready on Fri 15") and tab.is_visible("There's no best order to suggest.")
+  expect order_slip(tab) == "Fri 15 size 7 giant +6, Price −8, Loss −2"
+  if each(false, true) { tab.click("Order the size 7 lambswool bobble hat for 8") }
+  for key in ["o", "c"] { tab.press(key) }
+  tab.hover(css(".order"))
+  expect tab.texts(css(".order .notice"))
+    == ["It's too late to order. A hat takes 2 nights, so it would come after the last day."]
+  expect tab.count(css(".order button")) == 0 and tab.texts(css(".target")) == ["To beat 267"]
+}
+
+test "pointing at the chosen hat, or one on the needles, draws a thread from its ready day" {
+  set_time_limit(120s)
+  tab = first_evening()
+  thread = "105,39 147,39 231,77 231,77 315,115 651,115"
+  choose(tab, 7, "Merino")
+  tab.hover(css(".offer:nth-child(1)"))
+  expect tab.attribute(css(".yarn"), "points") != thread
+  tab.hover(css(".pattern"))
+  expect tab.attribute(css(".yarn"), "points") == thread
+  tab.click("Order the size 7 merino bobble hat for 15")
+  tab.hover(css(".offer:nth-child(1)"))
+  tab.hover(css(".place", text: "On the needles, ready Wed 3"))
+  expect tab.attribute(css(".yarn"), "points") == thread
 }

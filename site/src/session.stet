@@ -5,6 +5,7 @@ import ./rules/deck { Slot }
 import ./rules/diary { Diary }
 import ./rules/fitting { Fitting, try_on }
 import ./rules/game { Game, Move }
+import ./rules/hats { Hat, largest_size }
 import ./rules/rival
 import ./rules/season { Season, SeasonNumber }
 import ./rules/trail { Spotlight, Trail, trail_for }
@@ -45,6 +46,14 @@ pub live shown_trail = trail_of(@spotlight)
 fn trail_of(hat: Spotlight?) -> Trail? { trail_for(try hat, @current, @outlook) }
 
 pub fn point_at(hat: Spotlight) { @pointed_at = hat }
+
+// The hat on the order form.
+pub var chosen_hat = Hat { size: largest_size, wool: :lambswool }
+
+pub fn choose(hat: Hat) {
+  @chosen_hat = hat
+  point_at(:order(hat))
+}
 
 // The hat that a customer is trying on, and is about to hand back.
 pub var misfit: Fitting? = none

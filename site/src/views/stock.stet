@@ -40,10 +40,10 @@ pub view Stock(shop: Game, routes: List<List<Stop>>) {
   live is_evening = shop.phase is :evening
   live plan_title = if @is_evening { "Plan" } else { "Last night's plan" }
   live columns = [
-    data_table.column("name", "Hat"),
+    data_table.column("name", "Hat", cell_class: "wrap"),
     data_table.column("size", "Size", cell_class: "card-top"),
     data_table.column("plan", @plan_title, cell_class: "wrap", has_data: false),
-    data_table.column("place", "Where"),
+    data_table.column("place", "Where", cell_class: "wrap"),
   ]
   live listing = data_table.table(@rows, row => "{row.id}", @columns, default_sort: "-size")
 
