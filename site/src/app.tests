@@ -620,3 +620,62 @@ test "pointing at the chosen hat, or one on the needles, draws a thread from its
   tab.hover(css(".place", text: "On the needles, ready Wed 3"))
   expect tab.attribute(css(".yarn"), "points") == thread
 }
+
+test "a hat can be chosen, ordered, followed and taken back by the keys alone" {
+  set_time_limit(180s)
+  tab = first_evening()
+  tab.focus("Buy the size 3 lambswool top hat for 5")
+  for key in ["tab", "enter", "tab", "right", "tab", "left", "tab", "right", "tab", "tab"] {
+    tab.press(key)
+  }
+
+  expect tab.is_focused("Order the size 2 merino beret for 7")
+  tab.press("enter")
+  expect till(tab) == "25" and tab.is_focused(css(".terms"))
+
+  // The new hat's row comes after that of the other doll's hat.
+  tab.focus(css("#deck tbody > :nth-child(7) [data-tip]"))
+  tab.press("tab")
+  expect tab.is_visible(
+    "The advice finds 1 visitor for the size 2 merino beret. It's ready on Wed 3."
+  )
+  tab.press("u")
+  expect till(tab) == "32"
+  tab.press_in("Size 2", "o")
+  expect tab.is_visible("Tuesday") and tab.count(css(".order")) == 0
+}
+
+test "on a phone, a hat can be ordered by touch, and nothing is cut off" {
+  set_time_limit(180s)
+  tab = test_tabs.open_blank_tab()
+  tab.add_touch_screen()
+  tab.resize(360, 740)
+  tab.visit("/")
+  for target in [
+    "Close and wash up",
+    "Unravel the size 5 merino bobble hat",
+    "Size 3",
+    "Order the size 3 lambswool bobble hat for 4",
+  ] {
+    tab.tap(target)
+    wait(1s)  // Two quick taps in one place would count as a double tap.
+    for part in ["html", ".order", ".basket", "#deck div:has(> table)"] {
+      expect not tab.overflows_horizontally(css(part))
+    }
+  }
+
+  expect till(tab) == "6" and tab.is_visible("On the needles, ready Wed 3")
+  expect basket(tab) == "0 lambswool, 5 merino, 0 cashmere"
+}
+
+test "an order that's made in one tab closes the form in another" {
+  first = first_evening()
+  second = open_tab("/")
+  choose(second, 2, "Merino")
+  first.click("Order the size 7 lambswool bobble hat for 8")
+  expect till(second) == "24" and second.count(css(".order button")) == 0
+  expect second.is_checked("Size 7")
+  first.press("u")
+  expect second.is_checked("Size 2")
+    and second.is_visible("Order the size 2 merino bobble hat for 5")
+}
