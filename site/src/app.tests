@@ -679,3 +679,11 @@ test "an order that's made in one tab closes the form in another" {
   expect second.is_checked("Size 2")
     and second.is_visible("Order the size 2 merino bobble hat for 5")
 }
+
+test "the rules say what an order costs" {
+  tab = open_tab("/")
+  tab.click("Rules")
+  expect tab.texts(css(".yarn-rules li"))[2]
+    == "You pay 1 at once, plus each missing ball (lambswool 1, merino 2, cashmere 3), plus the "
+      + "style (bobble hat 0, beret 2, top hat 2, wizard hat 3, deerstalker 1)."
+}

@@ -4,8 +4,9 @@ import widgets/shortcuts
 import ../art/hat_art { HatPicture }
 import ../commands
 import ../rules/game { rummage_price, soap_price }
-import ../rules/hats { Folk, Hat, Wool }
+import ../rules/hats { Folk, Hat, Style, Wool }
 import ../rules/season { forecast_days, season_days }
+import ../rules/yarn { knitting_nights, knitting_price }
 import ./tokens { Coins, SizeTag }
 
 pub view Help(on.close) {
@@ -47,12 +48,44 @@ pub view Help(on.close) {
         "Wash a clean hat for " <Coins amount={soap_price}/> ", or unravel it to thin your deck."
       </li>
       <li>
-        "Aunt Purl sets the score to beat. She never saves a hat, unravels one or buys for a trick."
+        "Aunt Purl sets the score to beat. She never saves a hat, unravels or orders one, or buys "
+        "for a trick."
       </li>
     </ul>
+    <YarnRules/>
     <details><summary>"Keys"</summary><shortcuts.Sheet commands={commands.all}/></details>
     <button class="primary" on.click={on.close()}>"Back to the shop"</button>
   </dialog.Dialog>
+}
+
+view YarnRules() {
+  ball_prices = Wool.all.map(wool => "{wool.name} {wool.ball_price}").join(", ")
+  markups = Style.all.map(style => "{style.label} {style.markup}").join(", ")
+
+  <h3>"Yarn and orders"</h3>
+  <ul class="yarn-rules">
+    <li>
+      "Unraveling a hat gives as many balls of its wool as its size, and a pom-pom gives one. Yarn "
+      "can't be sold, and adds nothing to your takings."
+    </li>
+    <li>
+      "Once each evening, you can order a hat of any size, wool and style. It needs as many balls "
+      "of its wool as its size, and takes them from your basket as far as they go."
+    </li>
+    <li>
+      "You pay " <Coins amount={knitting_price}/>
+      " at once, plus each missing ball ({ball_prices}), plus the style ({markups})."
+    </li>
+    <li>
+      "It's on the needles for {knitting_nights} nights, and can't be drawn, washed or unraveled. "
+      "Ordered on Monday, it joins the pile before Wednesday's hand is dealt. You can't order a "
+      "hat that would come after the last day."
+    </li>
+    <li>
+      "The best order is the most profitable bobble hat that leaves enough for the plan's soap, "
+      "counting your yarn as free. Undo takes back an order or an unraveling, yarn and all."
+    </li>
+  </ul>
 }
 
 view Ladder() {
