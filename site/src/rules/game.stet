@@ -471,11 +471,21 @@ fn Game.start_next_day(edit self) {
   @phase = :trading
   @day += 1
   @bought.clear()
-  for wool in Wool.all { @basket.add(wool, @deck.pom_poms_due(wool, @day)) }
+  keep_pom_poms(edit @basket, @deck, @day)
   @deck.fetch_washing(@day)
   @deck.fetch_knitting(@day)
   @deck.deal(edit @rng)
   @queue = queue_for(@season.days[@day])
+}
+
+// This has to come before the washing is fetched, after which today's pom-poms look like any
+// others.
+fn keep_pom_poms(edit basket: Basket, stock: Deck, today: Int) {
+  claim every wool: Wool {
+    basket.balls(wool) == (old basket).balls(wool) + stock.pom_poms_due(wool, today)
+  }
+
+  for wool in Wool.all { basket.add(wool, stock.pom_poms_due(wool, today)) }
 }
 
 fn queue_for(day: Day) -> List<Customer> { day.visitors.map(folk => Customer { folk }) }

@@ -16,6 +16,8 @@ pub fn play_season(season: Season) -> Game {
 }
 
 pub fn next_move(game: Game) -> Move {
+  claim result is not :order(_)
+
   if game.phase is :evening { return evening_move(game) }
   if next_rental(game) is some(move) { return move }
 
