@@ -1,16 +1,20 @@
 // What's saved of a game: its season's number and its moves. The game is rebuilt by playing those
 // again, so even a save that was edited by hand can't break a rule.
 import json { Json }
+import ./changes { Change, is_change }
 import ./game { Game, Move }
 import ./season { Season, SeasonNumber }
 
 pub data Diary { season: SeasonNumber = 1, moves: List<Move> = [], best_takings: Int? = none }
 pub Diary is Json
 
-pub fn Diary.game(self) -> Game { @replay().0 }
+pub fn Diary.game(self) -> Game { @replay().game }
 
 // The number of moves that count. That's all of them, unless the save has one that's refused.
-fn Diary.played(self) -> Size { @replay().1 }
+fn Diary.played(self) -> Size { @replay().played }
+
+// This evening's changes, in the order made. There are none by day.
+pub fn Diary.tonight(self) -> List<Change> { @replay().tonight }
 
 // The game as it was just before the shop last opened. There's none on the first day.
 pub fn Diary.last_night(self) -> Game? {
@@ -18,18 +22,21 @@ pub fn Diary.last_night(self) -> Game? {
   Diary { season: @season, moves: @moves[..opening] }.game()
 }
 
-// Returns the game and the number of moves that it allowed. It stops at one that's refused.
-fn Diary.replay(self) -> (Game, Size) {
-  // No move is left out unless the rules forbid it, or one before it.
-  claim result.1 <= @moves.size
-  claim if @moves.get(result.1) is some(next) { not result.0.is_legal(next) }
+data Replay { game: Game, played: Size, tonight: List<Change> }
 
-  var game = Game(Season(@season))
+// Plays the moves again, and stops at one that's refused.
+fn Diary.replay(self) -> Replay {
+  // No move is left out unless the rules forbid it, or one before it.
+  claim result.played <= @moves.size
+  claim if @moves.get(result.played) is some(next) { not result.game.is_legal(next) }
+
+  var game = Game(Season(@season)), tonight = List<Change>()
   for played, move in @moves {
-    game.play(move) catch _ { return (game, played) }
+    game.play(move) catch _ { return Replay { game, played, tonight } }
+    if is_change(move) { tonight.push(Change(move, game)) } else { tonight.clear() }
   }
 
-  (game, @moves.size)
+  Replay { game, played: @moves.size, tonight }
 }
 
 pub fn Diary.play(edit self, move: Move) {
@@ -43,17 +50,14 @@ pub fn Diary.play(edit self, move: Move) {
   // A record is never lost.
   claim if old @best_takings is some(record) { @best_takings is some(best) and best >= record }
 
-  var (game, played) = @replay()
+  var Replay { game, played, .. } = @replay()
   game.play(move)
   @moves.truncate(played)
   @moves.push(move)
   if game.phase is :over { @best_takings = max(game.till, @best_takings else 0) }
 }
 
-// Only the evening's choices can be taken back, since the others reveal cards or visitors.
-pub fn Diary.can_undo(self) -> Bool {
-  @moves[..@played()].last() is some(:buy(_) | :order(_) | :wash(_) | :unravel(_))
-}
+pub fn Diary.can_undo(self) -> Bool { not @tonight().is_empty() }
 
 pub fn Diary.undo(edit self) {
   spec played = (old self).played()

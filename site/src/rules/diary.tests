@@ -1,4 +1,6 @@
 import ./deck { slots }
+import ./hats { Hat }
+import ./rival
 import ./samples { yarn_in }
 
 test "Undo takes back the evening's choices, and stops at closing time" {
@@ -86,4 +88,35 @@ test "a game that was saved earlier still plays out the same" {
   game.play(:open)
   expect yarn_in(game) == [6, 0, 1] and game.till == 42
   expect slots.filter_map(slot => game.deck.id_in(slot)) == [9, 0, 1, 11, 6]
+}
+
+// Season 1, once Aunt Purl has played its first day, and then these moves. The hats on the pile are
+// 1, a size 6 lambswool; 2, a size 5 merino; 3, a size 5 lambswool; and 4, a size 4 lambswool.
+fn monday_after(moves: [Move]) -> Diary {
+  var diary = Diary {}
+  while diary.game().phase is :trading { diary.play(rival.next_move(diary.game())) }
+  for move in moves { diary.play(move) }
+  diary
+}
+
+const giant_hat = Hat { size: 7, wool: :merino }
+
+test "tonight's changes are listed in the order made, each with its hat" {
+  diary = monday_after([:buy(1), :unravel(2), :order(giant_hat), :wash(8)])
+  expect diary.tonight().map(change => (change.move, change.hat.description())) == [
+    (Move.buy(1), "size 5 cashmere bobble hat"),
+    (:unravel(2), "size 5 merino bobble hat"),
+    (:order(giant_hat), "size 7 merino bobble hat"),
+    (:wash(8), "size 5 cashmere bobble hat"),
+  ]
+}
+
+test "each evening's list starts empty, and there's none by day" {
+  var diary = monday_after([])
+  expect diary.tonight().is_empty()
+  diary.play(:buy(1))
+  for move in [Move.open, :close] {
+    diary.play(move)
+    expect diary.tonight().is_empty()
+  }
 }
