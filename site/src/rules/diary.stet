@@ -1,7 +1,7 @@
 // What's saved of a game: its season's number and its moves. The game is rebuilt by playing those
 // again, so even a save that was edited by hand can't break a rule.
 import json { Json }
-import ./changes { Change, is_change }
+import ./changes { Change, blocker_of, is_change }
 import ./game { Game, Move }
 import ./season { Season, SeasonNumber }
 
@@ -74,6 +74,16 @@ pub fn Diary.undo(edit self) {
   }
 
   if @can_undo() { @moves.truncate(@played() - 1) }
+}
+
+// Does nothing if a later change needs this one, or if it's no longer among tonight's.
+pub fn Diary.take_back(edit self, change: Change) {
+  Replay { played, tonight, .. } = @replay()
+  position = tonight.find(change) else return
+  if blocker_of(position, tonight) is not none { return }
+
+  @moves.truncate(played - tonight.size + position)
+  @moves += tonight[position + 1..].map(later => later.move_without(change))
 }
 
 pub fn Diary.start_season(edit self, number: SeasonNumber) {
