@@ -57,8 +57,8 @@ button.primary { border-color: #b9851a; background: var(--gold); color: var(--in
 button.primary:hover { background: #ffcd57; }
 
 @media (min-width: 981px) {
-  .board { grid-template-rows: auto auto 1fr; }
-  .sidelines { position: sticky; top: 12px; grid-row: span 3; }
+  .board { grid-template-rows: auto auto auto 1fr; }
+  .sidelines { position: sticky; top: 12px; grid-row: span 4; }
 }
 
 @media (max-width: 980px) {

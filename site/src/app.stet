@@ -12,6 +12,7 @@ import ./views/results { Results }
 import ./views/shop_floor { ShopFloor }
 import ./views/stall { Stall }
 import ./views/stock { Stock }
+import ./views/tonight { Tonight }
 import ./views/top_bar { TopBar }
 import ./views/washing_line { WashingLine }
 import ./views/yarn_basket { YarnBasket }
@@ -44,5 +45,7 @@ view Board(shop: Game) {
     </aside>
     <YarnBasket basket={shop.basket}/>
     <Stock shop={shop} routes={session.routes}/>
+    // This comes last, so that a new line doesn't move the buttons that make changes.
+    if not session.tonight.is_empty() { <Tonight tonight={session.tonight}/> }
   </main>
 }

@@ -1,6 +1,7 @@
 // The game that's being played, which is saved in the browser after every move.
 import storage
 import ./rules/advice { Outlook, outlook_for }
+import ./rules/changes { Change }
 import ./rules/deck { Slot }
 import ./rules/diary { Diary }
 import ./rules/fitting { Fitting, try_on }
@@ -22,6 +23,7 @@ pub live latest_evening: Game? = match @current.phase {
 
 pub live best_takings = @saved.value.best_takings
 pub live can_undo = @saved.value.can_undo()
+pub live tonight = @saved.value.tonight()
 
 // This goes by the season's number, so that Aunt Purl doesn't play again after every move.
 live season_number = @saved.value.season
@@ -67,6 +69,18 @@ pub fn play(move: Move) {
 }
 
 pub fn undo() { @saved.change(it => it.undo()) }
+
+pub fn take_back(change: Change) {
+  @saved.change(it => it.take_back(change))
+
+  // Another hat may now have the place in the deck that was pointed at.
+  if change.move is :buy(_) | :order(_) and @pointed_at is some(:card(id)) and id >= change.id {
+    @pointed_at = if id == change.id { none } else { Spotlight.card(id - 1) }
+  }
+
+  // The list goes with its last line, so the focus moves to the deck, just above it.
+  if @tonight.is_empty() { Window.focus("deck") }
+}
 
 pub fn start_season(number: SeasonNumber) {
   @saved.change(it => it.start_season(number))

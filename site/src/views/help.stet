@@ -48,6 +48,10 @@ pub view Help(on.close) {
         "Wash a clean hat for " <Coins amount={soap_price}/> ", or unravel it to thin your deck."
       </li>
       <li>
+        "“Tonight”, under your deck, lists this evening's changes, and you can take back any one "
+        "for free, unless a later one needs its hat or its yarn."
+      </li>
+      <li>
         "Aunt Purl sets the score to beat. She never saves a hat, unravels or orders one, or buys "
         "for a trick."
       </li>
