@@ -789,3 +789,97 @@ test "the rules say how to take back a change" {
   tab.click("Rules")
   expect tab.has_text(css("dialog"), "you can take back any one for free, unless a later one needs")
 }
+
+test "Take back counts once for a double click, or for a key that's held down" {
+  set_time_limit(180s)
+  tab = first_evening()
+  for size in [4, 6] { tab.click("Unravel the size {size} lambswool bobble hat") }
+  expect basket(tab) == "10 lambswool, 0 merino, 0 cashmere"
+  button = "Take back: Unraveled the size 4 lambswool bobble hat"
+  if each(true, false) {
+    tab.double_click(button)
+  } else {
+    tab.focus(button)
+    tab.key_down("enter")
+    tab.key_repeat("enter")
+    tab.key_up("enter")
+  }
+
+  expect tab.is_visible("Unravel the size 4 lambswool bobble hat")
+  expect not tab.is_visible("Unravel the size 6 lambswool bobble hat")
+  expect basket(tab) == "6 lambswool, 0 merino, 0 cashmere"
+  expect tonight(tab) == ["Unraveled the size 6 lambswool bobble hat"]
+}
+
+test "Take back counts once for a double click, even if another line moves under the pointer" {
+  set_time_limit(180s)
+  tab = first_evening()
+  for hat in ["4 lambswool", "5 merino", "6 lambswool"] {
+    tab.click("Wash the size {hat} bobble hat")
+  }
+
+  tab.double_click("Take back: Washed the size 5 merino bobble hat")
+  expect tonight(tab) == ["Washed the size 4 lambswool bobble hat", washed_lambswool]
+}
+
+fn order_and_wash(tab: BrowserTab) {
+  choose(tab, 5, "Cashmere")
+  tab.click("Order the size 5 cashmere bobble hat for 16")
+  tab.click("Wash the size 4 lambswool bobble hat")
+  expect tab.texts(css(".offer .verdict"))[1] == "Loss −11"
+}
+
+test "Take back works by the keys alone, and the focus stays nearby" {
+  set_time_limit(180s)
+  tab = first_evening()
+  order_and_wash(tab)
+  tab.focus(css("#deck tbody > :last-child [data-tip]"))
+  for key in ["tab", "enter"] { tab.press(key) }
+  expect till(tab) == "31" and tab.is_focused(css(".tonight"))
+  expect tab.texts(css(".offer:nth-child(2):has(.rosette) .verdict")) == ["Profit +5"]
+  for key in ["tab", "space"] { tab.press(key) }
+  expect till(tab) == "32" and tab.is_focused(css("#deck"))
+}
+
+test "on a phone, Take back works by touch, and nothing is cut off" {
+  set_time_limit(180s)
+  first_evening().close()
+  tab = test_tabs.open_blank_tab()
+  tab.add_touch_screen()
+  tab.resize(360, 740)
+  tab.visit("/")
+  order_and_wash(tab)
+  for part in ["html", ".tonight", ".tonight li:first-child", ".tonight li:first-child button"] {
+    expect not tab.overflows_horizontally(css(part))
+  }
+
+  tab.tap("Take back: Ordered the size 5 cashmere bobble hat")
+  expect till(tab) == "31" and tonight(tab) == ["Washed the size 4 lambswool bobble hat"]
+  expect tab.texts(css(".offer:nth-child(2):has(.rosette) .verdict")) == ["Profit +5"]
+}
+
+test "Take back leaves the thread on the hat that was last pointed at, if it's still there" {
+  set_time_limit(120s)
+
+  // This uses no mouse, which would point at other hats as the page scrolled under it.
+  tab = open_tab("/")
+  for key in ["4", "2", "3", "4", "c"] { tab.press(key) }
+  tab.press_in("Buy the size 5 cashmere bobble hat for 11", "enter")
+  tab.press_in("Buy the size 3 lambswool top hat for 5", "enter")
+  tab.press_in("Buy the size 4 merino bobble hat for 6", "enter")
+  tab.focus("Wash the size 3 lambswool top hat")
+  tab.press_in("Take back: {bought_cashmere}", "enter")
+  expect tab.is_visible("The advice finds 2 visitors for the size 3 lambswool top hat.")
+  tab.press_in("Take back: Bought the size 3 lambswool top hat", "enter")
+  expect tab.is_visible("The advice finds 1 visitor for the size 5 cashmere bobble hat.")
+}
+
+test "Take back works from either of two tabs, which share one list" {
+  first = three_changes()
+  second = open_tab("/")
+  second.click("Take back: {bought_cashmere}")
+  first.click("Take back: {washed_lambswool}")
+  for tab in [first, second] {
+    expect till(tab) == "32" and tonight(tab) == [unraveled_merino]
+  }
+}
