@@ -34,6 +34,9 @@ pub fn Change.needs(self, earlier: Change) -> Bool {
 
 // The first of the later changes that needs the one at this position, which then has to stay.
 pub fn blocker_of(position: Size, tonight: [Change]) -> Change? {
+  claim (result is none)
+    == every later in tonight[position + 1..] { not later.needs(tonight[position]) }
+
   tonight[position + 1..].first_where(later => later.needs(tonight[position]))
 }
 

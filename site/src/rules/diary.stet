@@ -30,6 +30,15 @@ fn Diary.replay(self) -> Replay {
   claim result.played <= @moves.size
   claim if @moves.get(result.played) is some(next) { not result.game.is_legal(next) }
 
+  // Tonight's changes are all the moves since the last one of another kind, in the order made.
+  spec first = result.played - result.tonight.size
+  claim first == 0 or (first > 0 and not is_change(@moves[first - 1]))
+  claim every position, change in result.tonight {
+    is_change(change.move) and change.move == @moves[first + position]
+  }
+
+  claim result.tonight.is_empty() or result.game.phase is :evening
+
   var game = Game(Season(@season)), tonight = List<Change>()
   for played, move in @moves {
     game.play(move) catch _ { return Replay { game, played, tonight } }
@@ -78,6 +87,28 @@ pub fn Diary.undo(edit self) {
 
 // Does nothing if a later change needs this one, or if it's no longer among tonight's.
 pub fn Diary.take_back(edit self, change: Change) {
+  spec before = (old self).replay()
+  claim identical(self, Diary { ..old self, moves: @moves })
+
+  // Just that change leaves the save. sound_changes.stet shows what the later ones then do.
+  claim if before.tonight.find(change) is some(line) and blocker_of(line, before.tonight) is none {
+    turn = before.played - before.tonight.size + line
+    @moves.size == before.played - 1
+      and @moves[..turn] == (old @moves)[..turn]
+      and every gap, later in before.tonight[line + 1..] {
+        @moves[turn + gap] == later.move_without(change)
+      }
+  } else {
+    @moves == old @moves
+  }
+
+  // Nothing from before this evening can be taken back.
+  claim every turn, move in (old @moves)[..before.played] {
+    if move is :rent(_, _) | :rummage | :close | :open {
+      every earlier in 0..=turn { @moves.get(earlier) == (old @moves)[earlier] }
+    }
+  }
+
   Replay { played, tonight, .. } = @replay()
   position = tonight.find(change) else return
   if blocker_of(position, tonight) is not none { return }
