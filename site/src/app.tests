@@ -883,3 +883,20 @@ test "Take back works from either of two tabs, which share one list" {
     expect till(tab) == "32" and tonight(tab) == [unraveled_merino]
   }
 }
+
+test "a long list works, with a line for every clean hat of a large deck" {
+  set_time_limit(180s)
+  tab = hoard_of(51)
+  var diary = json.decode<Diary>(tab.stored(:local, "shrinking-deck") else "")
+  shop = diary.game()
+  for id, card in shop.deck.cards {
+    if card.place is :pile { diary.play(:unravel(id)) }
+  }
+
+  tab.store(:local, "shrinking-deck", json.encode(diary))
+  lines = tonight(tab)
+  purchases = shop.bought.size
+  expect lines.size == purchases + shop.deck.hats_at(:pile).size
+  tab.click(css(".tonight li:nth-child({purchases + 1}) button"))
+  expect tonight(tab) == lines[..purchases] + lines[purchases + 1..]
+}
