@@ -2,12 +2,18 @@
 """What was done two seconds before the browser was killed is still there when it's opened again."""
 import unittest
 
-from support.browser import BrowserTest, eventually
+from support.browser import BrowserTest, Tab, eventually
 
 FIRST_EVENING = "Monday evening, Day 1 of 15 · season 1"
 BOUGHT = "Bought the size 5 cashmere bobble hat"
 WASHED = "Washed the size 6 lambswool bobble hat"
 UNRAVELED = "Unraveled the size 5 merino bobble hat"
+
+# Rents out a hat the moment that there's a hand on the page.
+RENT_AT_ONCE = """new MutationObserver((_, observer) => {
+  const card = document.querySelector(".hand-card.fits");
+  if (card) { observer.disconnect(); card.click(); }
+}).observe(document, { subtree: true, childList: true })"""
 
 
 class KilledBrowser(BrowserTest):
@@ -50,6 +56,28 @@ class KilledBrowser(BrowserTest):
         self.browser.crash()
 
         self.expect(self.browser.open_tab(), "Monday, Day 1 of 15 · season 77", 10, 8, [])
+
+    def test_a_game_from_an_older_build_is_kept_and_so_is_its_next_move(self):
+        save = '{"season":1,"moves":["close",{"wash":1},{"unravel":2}]}'
+        self.browser.open_tab().run("save => localStorage.setItem('shrinking-deck', save)", save)
+        self.browser.restart()
+        self.expect(self.browser.open_tab(), FIRST_EVENING, 9, 7, [WASHED, UNRAVELED])
+        self.browser.crash()
+
+        self.browser.open_tab().press("u")
+        self.browser.crash()
+
+        for tab in [self.browser.open_tab(), self.browser.open_tab()]:
+            self.expect(tab, FIRST_EVENING, 9, 8, [WASHED])
+
+    def test_a_move_made_before_the_game_is_back_does_not_replace_it(self):
+        self.browser.open_tab().press("4234c")
+        self.browser.crash()
+
+        tab = Tab(self.browser)
+        tab.send("Page.addScriptToEvaluateOnNewDocument", source=RENT_AT_ONCE)
+        tab.load()
+        self.expect(tab, FIRST_EVENING, 32, 8, [])
 
 
 unittest.main()

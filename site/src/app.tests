@@ -171,7 +171,7 @@ test "the stall says when the plan needs a wash tonight" {
 test "the stall warns of an offer that would leave no coin for its soap" {
   (moves, warnings, rosettes) = each((`["close"]`, 0, 1), (`["rummage","close"]`, 1, 0))
   tab = open_tab("/")
-  tab.store(:local, "shrinking-deck", `{"season":78,"moves":` + moves + "}")
+  tab.store(:unsent, "shrinking-deck", `{"season":78,"moves":` + moves + "}")
   expect tab.count(css(".shortfall")) == warnings and tab.count(css(".rosette")) == rosettes
   expect tab.count(css(".offer:nth-child(3) .shortfall")) == warnings
 }
@@ -186,7 +186,7 @@ fn morning_of(day: Int) -> BrowserTab {
   }
 
   tab = open_tab("/")
-  tab.store(:local, "shrinking-deck", json.encode(diary))
+  tab.store(:unsent, "shrinking-deck", json.encode(diary))
   tab
 }
 
@@ -283,7 +283,8 @@ test "two tabs share one game" {
 
 test "a damaged save gives a game that can be played" {
   tab = open_tab("/")
-  tab.store(:local, "shrinking-deck", each("moths", `{"season":0}`, `{"moves":["open"]}`))
+  area: test_tabs.TabStorageArea = each(:unsent, :local)
+  tab.store(area, "shrinking-deck", each("moths", `{"season":0}`, `{"moves":["open"]}`))
   tab.reload()
   tab.press("4")
   expect till(tab) == "13"
@@ -458,7 +459,7 @@ fn hoard_of(hats: Int) -> BrowserTab {
   }
 
   tab = open_tab("/")
-  tab.store(:local, "shrinking-deck", json.encode(diary))
+  tab.store(:unsent, "shrinking-deck", json.encode(diary))
   tab
 }
 
@@ -579,7 +580,7 @@ test "the deck lists a hat on the needles with its ready day, and nothing can be
 
 test "the order form warns of running out of soap, and says when the till is too low" {
   tab = open_tab("/")
-  tab.store(:local, "shrinking-deck", `{"season":29,"moves":["close"]}`)
+  tab.store(:unsent, "shrinking-deck", `{"season":29,"moves":["close"]}`)
   choose(tab, 3, "Cashmere")
   expect order_slip(tab) == "Thu 4 size 3 gnome +8, Tue 7 size 2 doll +8, Price −10, Profit +6"
   expect not tab.is_disabled("Order the size 3 cashmere bobble hat for 10")
@@ -595,7 +596,7 @@ test "the order form says when it's too late in the season" {
   set_time_limit(120s)
   tab = open_tab("/")
   moves = List.filled_by(25, turn => if turn % 2 == 0 { Move.close } else { Move.open })
-  tab.store(:local, "shrinking-deck", json.encode(Diary { moves }))
+  tab.store(:unsent, "shrinking-deck", json.encode(Diary { moves }))
   expect tab.is_visible("Ready on Fri 15") and tab.is_visible("There's no best order to suggest.")
   expect order_slip(tab) == "Fri 15 size 7 giant +6, Price −8, Loss −2"
   if each(false, true) { tab.click("Order the size 7 lambswool bobble hat for 8") }
@@ -887,16 +888,55 @@ test "Take back works from either of two tabs, which share one list" {
 test "a long list works, with a line for every clean hat of a large deck" {
   set_time_limit(180s)
   tab = hoard_of(51)
-  var diary = json.decode<Diary>(tab.stored(:local, "shrinking-deck") else "")
+  var diary = json.decode<Diary>(tab.stored(:unsent, "shrinking-deck") else "")
   shop = diary.game()
   for id, card in shop.deck.cards {
     if card.place is :pile { diary.play(:unravel(id)) }
   }
 
-  tab.store(:local, "shrinking-deck", json.encode(diary))
+  tab.store(:unsent, "shrinking-deck", json.encode(diary))
   lines = tonight(tab)
   purchases = shop.bought.size
   expect lines.size == purchases + shop.deck.hats_at(:pile).size
   tab.click(css(".tonight li:nth-child({purchases + 1}) button"))
   expect tonight(tab) == lines[..purchases] + lines[purchases + 1..]
+}
+
+// A tab that opens on what an older build saved: the three changes, and best takings of 15.
+fn older_game() -> BrowserTab {
+  moves = `[{"rent":[3,0]},{"rent":[1,2]},{"rent":[2,3]},{"rent":[3,1]},"close",`
+    + `{"buy":1},{"wash":1},{"unravel":2}]`
+
+  tab = test_tabs.open_blank_tab()
+  tab.store(:local, "shrinking-deck", `{"season":1,"moves":` + moves + `,"best_takings":15}`)
+  tab.visit("/")
+  tab
+}
+
+test "a game that an older build saved goes on in two tabs, and keeps its best takings" {
+  set_time_limit(120s)
+  tab = older_game()
+  other = open_tab("/")
+  expect till(tab) == "20" and tonight(tab) == [bought_cashmere, washed_lambswool, unraveled_merino]
+  tab.press("u")
+  other.press("u")
+  tab.reload()
+  for each_tab in [tab, other] {
+    expect till(each_tab) == "21" and tonight(each_tab) == [bought_cashmere]
+  }
+
+  // Season 2 is idled away, so it ends with the 10 that it began with.
+  other.close()
+  tab.click("New season")
+  tab.type("Season number", "2")
+  tab.click("Start")
+  for key in ("co".repeat(14) + "c").chars { tab.press("{key}") }
+  expect tab.texts(css(".accounts dd")) == ["10", "0", "0", "10", "15"]
+}
+
+test "an older build's game doesn't come back in place of a damaged save" {
+  tab = older_game()
+  tab.store(:unsent, "shrinking-deck", "moths")
+  tab.reload()
+  expect till(tab) == "10"
 }

@@ -11,7 +11,14 @@ import ./rules/rival
 import ./rules/season { Season, SeasonNumber }
 import ./rules/trail { Spotlight, Trail, trail_for }
 
-live saved = storage.slot("shrinking-deck", Diary {})
+const save_key = "shrinking-deck"
+
+// Older builds saved in :local, which a killed browser can lose a minute of. Such a game stands in
+// until the next move. It isn't copied sooner, since a crash's save may still be on its way back.
+live older_save = storage.slot(save_key, Diary {})
+var had_newer_save = Storage.get(:unsent, save_key) is not none
+live stand_in = if @had_newer_save { Diary {} } else { @older_save.value }
+live saved = storage.slot(save_key, @stand_in, area: :unsent)
 
 pub live current = @saved.value.game()
 
