@@ -257,6 +257,20 @@ test "a season is only given up for a valid number" {
   expect tab.texts(css(".target")) == ["To beat {rival.play_season(Season(77)).till}"]
 }
 
+test "Enter on New season keeps the season, until a number is typed" {
+  tab = first_evening()
+  tab.focus("New season")
+  for _ in 0..6 { tab.press("enter") }
+  tab.press("escape")
+  expect tab.is_visible("Day 1 of 15 · season 1") and till(tab) == "32"
+
+  tab.press("enter")
+  expect tab.is_focused("Season number")
+  tab.type("Season number", "77")
+  tab.press("enter")
+  expect tab.is_visible("Day 1 of 15 · season 77") and till(tab) == "10"
+}
+
 test "the hint gives the odds of a rummage, and a tip explains a fee" {
   tab = open_tab("/")
   expect tab.is_visible("Pick a hat to rent it out. The pile has 3 hats, and 1 would fit.")
