@@ -271,6 +271,41 @@ test "Enter on New season keeps the season, until a number is typed" {
   expect tab.is_visible("Day 1 of 15 · season 77") and till(tab) == "10"
 }
 
+// What someone might do at the keyboard without choosing a season.
+type Fumble = enter | shift_enter | held_enter | escape | arrow | tab | pause | type_and_cancel
+
+test "no run of keys gives up a season, unless it picks Start or a number" (fumbles: [Fumble; 8]) {
+  set_time_limit(180s)
+  played = Diary { moves: if each(true, false) { [:rummage] } else { [:rummage, :close] } }
+  tab = open_tab("/")
+  tab.store(:unsent, "shrinking-deck", json.encode(played))
+  tab.focus("New season")
+  for fumble in fumbles {
+    match fumble {
+      :enter | :escape => tab.press(fumble.name)
+      :shift_enter => tab.press("shift+enter")
+      :held_enter => {
+        tab.key_down("enter")
+        tab.key_repeat("enter")
+        tab.key_up("enter")
+      }
+      :arrow => tab.press("left")
+      :tab => {
+        tab.press("tab")
+        if tab.count(css("dialog .primary:focus")) > 0 { tab.press("shift+tab") }
+      }
+      :pause => wait(1s)
+      :type_and_cancel => if tab.is_visible("Season number") {
+        tab.type("Season number", "77")
+        tab.press("escape")
+      }
+    }
+
+    saved = json.decode<Diary>(tab.stored(:unsent, "shrinking-deck") else "")
+    expect saved.season == 1 and saved.moves.starts_with(played.moves)
+  }
+}
+
 test "the hint gives the odds of a rummage, and a tip explains a fee" {
   tab = open_tab("/")
   expect tab.is_visible("Pick a hat to rent it out. The pile has 3 hats, and 1 would fit.")
