@@ -271,16 +271,33 @@ test "Enter on New season keeps the season, until a number is typed" {
   expect tab.is_visible("Day 1 of 15 · season 77") and till(tab) == "10"
 }
 
+test "the suggested season begins by Start, or by Enter once it's typed or the last one is over" {
+  set_time_limit(120s)
+  way = each("click", "enter", "space", "type", "finish")
+  tab = morning_of(if way == "finish" { 15 } else { 2 })
+  if way == "finish" { tab.click("End the season") }
+  tab.click("New season")
+  suggested = tab.value("Season number")
+  if way == "type" { tab.type("Season number", suggested) }
+  match way {
+    "click" => tab.click("Start")
+    "enter" | "space" => tab.press_in("Start", way)
+    else => tab.press("enter")
+  }
+
+  expect tab.is_visible("Day 1 of 15 · season {suggested}") and till(tab) == "10"
+}
+
 // What someone might do at the keyboard without choosing a season.
 type Fumble = enter | shift_enter | held_enter | escape | arrow | tab | pause | type_and_cancel
 
-test "no run of keys gives up a season, unless it picks Start or a number" (fumbles: [Fumble; 8]) {
+test "no run of keys gives up a season, unless it picks Start or a number" {
   set_time_limit(180s)
   played = Diary { moves: if each(true, false) { [:rummage] } else { [:rummage, :close] } }
   tab = open_tab("/")
   tab.store(:unsent, "shrinking-deck", json.encode(played))
   tab.focus("New season")
-  for fumble in fumbles {
+  for fumble in [Fumble.enter, each(Fumble.all), each(Fumble.all), :enter, :enter] {
     match fumble {
       :enter | :escape => tab.press(fumble.name)
       :shift_enter => tab.press("shift+enter")
