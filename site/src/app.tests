@@ -889,6 +889,42 @@ test "Take back counts once for a double click, even if another line moves under
   expect tonight(tab) == ["Washed the size 4 lambswool bobble hat", washed_lambswool]
 }
 
+test "Undo counts once for a double click or tap, and again for a click that comes later" {
+  set_time_limit(180s)
+  button = each("Undo", "Undo last change")
+  is_phone = each(false, true)
+  three_changes().close()
+  tab = test_tabs.open_blank_tab()
+  if is_phone {
+    tab.add_touch_screen()
+    tab.resize(360, 740)
+  }
+
+  tab.visit("/")
+  tab.focus(button)  // This scrolls it to the middle of the window.
+  if is_phone {
+    for _ in 0..2 { tab.tap(button) }
+  } else {
+    tab.double_click(button)
+  }
+
+  expect till(tab) == "20" and tab.is_visible("Your deck: 9 hats")
+  expect basket(tab) == "0 lambswool, 0 merino, 0 cashmere"
+  expect tonight(tab) == [bought_cashmere, washed_lambswool]
+
+  wait(1s)
+  if is_phone { tab.tap(button) } else { tab.click(button) }
+  expect till(tab) == "21" and tonight(tab) == [bought_cashmere]
+}
+
+test "each quick press of U, or of Enter on Undo, takes back one change" {
+  tab = three_changes()
+  tab.focus("Undo")
+  key = each("u", "enter")
+  for _ in 0..2 { tab.press(key) }
+  expect till(tab) == "21" and tonight(tab) == [bought_cashmere]
+}
+
 fn order_and_wash(tab: BrowserTab) {
   choose(tab, 5, "Cashmere")
   tab.click("Order the size 5 cashmere bobble hat for 16")
