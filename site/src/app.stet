@@ -1,10 +1,12 @@
 // The Shrinking Deck. The game is in rules/, its state is in session.stet, and the rest draws it.
 import widgets/floating
+import widgets/shortcuts
 import widgets/tooltips
 import ./art/hat_art { Stitches }
 import ./commands
 import ./rules/game { Game }
 import ./session
+import ./views/clicks
 import ./views/forecast { Forecast }
 import ./views/hand { Hand }
 import ./views/order_form { OrderForm }
@@ -16,6 +18,15 @@ import ./views/tonight { Tonight }
 import ./views/top_bar { TopBar }
 import ./views/washing_line { WashingLine }
 import ./views/yarn_basket { YarnBasket }
+
+// The second click of a double click never makes a move or takes one back, whatever it lands on.
+claim before session.play(_) { is_fresh_press() }
+claim before session.undo() { is_fresh_press() }
+claim before session.take_back(_) { is_fresh_press() }
+
+spec fn is_fresh_press() -> Bool {
+  clicks.is_single returned true or shortcuts.Listener.press called
+}
 
 view Page() {
   shop = session.current
