@@ -7,6 +7,7 @@ import ./advice_slip { AdviceSlip }
 import ./clicks { is_single }
 import ./hat_card { HatCard }
 import ./tokens { Coins }
+import ./undo_button { UndoButton }
 
 pub view Stall(shop: Game, outlook: Outlook) {
   live best_buy = outlook.best_buy(shop)
@@ -21,9 +22,7 @@ pub view Stall(shop: Game, outlook: Outlook) {
           "."
         </p>
       </div>
-      <button disabled={not session.can_undo} on.click={session.undo()}>
-        <Icon name={icons.undo_2}/>"Undo"
-      </button>
+      <UndoButton><Icon name={icons.undo_2}/>"Undo"</UndoButton>
       <button class="primary" on.click={if is_single(event) { session.play(:open) }}>
         <Icon name={icons.sunrise}/>"Open the shop"
       </button>

@@ -10,6 +10,7 @@ import ../rules/season { DayNumber, short_date }
 import ../session
 import ./clicks { is_single }
 import ./tokens { Coins, SizeTag }
+import ./undo_button { UndoButton }
 
 data Row { id: Int, name: Text, size: Int, place: Text }
 Row is fields.Fields
@@ -53,11 +54,7 @@ pub view Stock(shop: Game, routes: List<List<Stop>>) {
   <section class="panel stock" id="deck" tabindex="-1" aria-labelledby="stock-title">
     <header>
       <h2 id="stock-title">"Your deck: {@rows.size.with_noun("hat", "hats")}"</h2>
-      if @is_evening {
-        <button class="small" disabled={not session.can_undo} on.click={session.undo()}>
-          "Undo last change"
-        </button>
-      }
+      if @is_evening { <UndoButton class="small">"Undo last change"</UndoButton> }
     </header>
     <p class="note">
       "Hats that fit nobody clog your hand. In the evening, you can wash a clean one to shrink it "
