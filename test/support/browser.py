@@ -128,11 +128,21 @@ class Tab:
         self.send("Page.navigate", url=self.browser.address)
         eventually(lambda: self.run("() => document.querySelector('.till').tagName"))
 
-    def resize(self, width):
+    def resize(self, width, height=800, scale=1):
         self.send(
             "Emulation.setDeviceMetricsOverride",
-            width=width, height=800, deviceScaleFactor=1, mobile=False,
+            width=width, height=height, deviceScaleFactor=scale, mobile=False,
         )
+
+    def force_colors(self, theme):
+        """Turns on a "dark" or "light" high-contrast theme, and stills the page for its pictures."""
+        media = {
+            "forced-colors": "active",
+            "prefers-color-scheme": theme,
+            "prefers-reduced-motion": "reduce",
+        }
+        features = [{"name": name, "value": value} for name, value in media.items()]
+        self.send("Emulation.setEmulatedMedia", features=features)
 
     def press(self, keys):
         for key, kind in itertools.product(keys, ["keyDown", "keyUp"]):
