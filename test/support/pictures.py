@@ -2,8 +2,10 @@
 import base64
 
 READ_PIXELS = """async (png, selector) => {
-  const image = await createImageBitmap(new Blob([Uint8Array.from(atob(png), it => it.charCodeAt())]));
-  const canvas = new OffscreenCanvas(image.width, image.height).getContext("2d");
+  const image = Object.assign(new Image(), { src: `data:image/png;base64,${png}` });
+  await image.decode();
+  const canvas = new OffscreenCanvas(image.width, image.height)
+    .getContext("2d", { willReadFrequently: true });
   canvas.drawImage(image, 0, 0);
   return [...document.querySelectorAll(selector)].map(element => {
     const { x, y, width, height } = element.getBoundingClientRect();
@@ -37,7 +39,8 @@ class Picture:
 
 
 def pictures(tab, selector):
-    found = tab.run(READ_PIXELS, tab.send("Page.captureScreenshot")["data"], selector)
+    png = tab.send("Page.captureScreenshot", optimizeForSpeed=True)["data"]
+    found = tab.run(READ_PIXELS, png, selector)
     assert found, f"Nothing matches {selector}"
     return [Picture(*it) for it in found]
 
