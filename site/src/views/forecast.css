@@ -24,3 +24,20 @@ text { fill: var(--ink); text-anchor: middle; }
 .loop { fill: color-mix(in srgb, var(--wool) 18%, #fff); stroke-width: 2.5; }
 
 .caption { min-height: 2.7em; }
+
+/* Forced colors wipe out the legend's backgrounds, and leave an SVG's colors as they are. */
+@media (forced-colors: active) {
+  text, .hatless { fill: CanvasText; }
+  .hatless { stroke: Canvas; stroke-width: 2; paint-order: stroke; }
+  .met { fill: Canvas; stroke: CanvasText; }
+  .party { fill: Canvas; stroke: LinkText; stroke-width: 2; rx: 2px; }
+  .today { fill: none; stroke: CanvasText; opacity: 0.5; }
+  .rule { stroke: CanvasText; opacity: 0.4; }
+  .past { opacity: 0.7; }
+  .thread { stroke: Highlight; }
+  .twist { stroke: Canvas; }
+  .loop { fill: Canvas; }
+
+  .key-hatless { background: CanvasText; }
+  .legend .key-party { border: 2px solid LinkText; border-radius: 1px; }
+}

@@ -42,3 +42,8 @@ legend { margin: 0 0 2px; padding: 0; color: var(--faded-ink); font-size: 0.8rem
   .choices { grid-column: span 2; }
   .choice { min-height: 42px; }
 }
+
+/* Forced colors give every choice the same border, so the chosen one is drawn in reverse. */
+@media (forced-colors: active) {
+  .choice:has(:checked) { forced-color-adjust: none; border-color: CanvasText; background: CanvasText; color: Canvas; outline-color: CanvasText; }
+}
