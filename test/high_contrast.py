@@ -24,7 +24,7 @@ class DarkTheme(BrowserTest):
     def play(self, keys):
         tab = Tab(self.browser)
         tab.resize(1280, 1100, scale=2)
-        tab.force_colors(self.theme)
+        tab.keep_still(self.theme)
         tab.load()
         tab.press(keys)
         return tab

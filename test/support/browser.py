@@ -134,15 +134,17 @@ class Tab:
             width=width, height=height, deviceScaleFactor=scale, mobile=False,
         )
 
-    def force_colors(self, theme):
-        """Turns on a "dark" or "light" high-contrast theme, and stills the page for its pictures."""
-        media = {
-            "forced-colors": "active",
-            "prefers-color-scheme": theme,
-            "prefers-reduced-motion": "reduce",
-        }
+    def keep_still(self, theme=None):
+        """Stops all animation, and turns on a "dark" or "light" high-contrast theme if one's given."""
+        media = {"prefers-reduced-motion": "reduce"}
+        if theme:
+            media |= {"forced-colors": "active", "prefers-color-scheme": theme}
         features = [{"name": name, "value": value} for name, value in media.items()]
         self.send("Emulation.setEmulatedMedia", features=features)
+
+    def set_font_size(self, size):
+        self.send("Page.setFontSizes", fontSizes={"standard": size})
+        assert self.run("() => getComputedStyle(document.documentElement).fontSize") == f"{size}px"
 
     def press(self, keys):
         for key, kind in itertools.product(keys, ["keyDown", "keyUp"]):
