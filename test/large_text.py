@@ -1,9 +1,25 @@
 #!/usr/bin/env python3
 """The page can be read at font sizes up to 24, in windows from 360 pixels wide."""
+import itertools
 import unittest
 
 from support.browser import BrowserTest
 from support.words import crowded, cut_short, words_in
+
+FONT_SIZES = [16, 18, 20, 22, 24]
+
+# These include the narrowest window of each layout.
+WIDTHS = [360, 420, 500, 641, 760, 860, 981, 1080, 1161, 1280, 1920]
+
+# The keys that lead from each screen to the next. The later ones have longer dates, and more
+# visitors and washing.
+SCREENS = {
+    "the first evening": "4234c",
+    "a day with a hat to save, and hats back from the wash": "o",
+    "a day with a pom-pom": "coco",
+    "a late evening": "co" * 7 + "1234512345c",
+    "a busy day": "oco",
+}
 
 
 class LargeText(BrowserTest):
@@ -19,6 +35,19 @@ class LargeText(BrowserTest):
                 self.assertEqual(cut_short(words_in(tab, ".slip")), [])
             with self.subTest("the washing line", width=width):
                 self.assertEqual(crowded(words_in(tab, ".pegged"), gap=18), [])
+
+    def test_no_word_is_cut_short_or_runs_into_another(self):
+        tab = self.browser.open_tab()
+        tab.keep_still()
+        for screen, keys in SCREENS.items():
+            tab.press(keys)
+            for size, width in itertools.product(FONT_SIZES, WIDTHS):
+                tab.set_font_size(size)
+                tab.resize(width)
+                with self.subTest(screen, size=size, width=width):
+                    words = words_in(tab, ".top-bar, .play-area, .sidelines, .basket, .stock-cell")
+                    self.assertEqual(cut_short(words) + crowded(words, gap=0), [])
+                    self.assertEqual(crowded(words_in(tab, ".pegged, .wash .note"), gap=size / 2), [])
 
 
 unittest.main()
