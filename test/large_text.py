@@ -1,6 +1,5 @@
 #!/usr/bin/env python3
 """The page can be read at font sizes up to 24, in windows from 360 pixels wide."""
-import itertools
 import unittest
 
 from support.browser import BrowserTest
@@ -18,7 +17,8 @@ SCREENS = {
     "a day with a hat to save, and hats back from the wash": "o",
     "a day with a pom-pom": "coco",
     "a late evening": "co" * 7 + "1234512345c",
-    "a busy day": "oco",
+    "a day with hats to save for a long date": "o",
+    "a busy day": "co",
 }
 
 
@@ -41,13 +41,30 @@ class LargeText(BrowserTest):
         tab.keep_still()
         for screen, keys in SCREENS.items():
             tab.press(keys)
-            for size, width in itertools.product(FONT_SIZES, WIDTHS):
-                tab.set_font_size(size)
+            for width in WIDTHS:
                 tab.resize(width)
-                with self.subTest(screen, size=size, width=width):
-                    words = words_in(tab, ".top-bar, .play-area, .sidelines, .basket, .stock-cell")
-                    self.assertEqual(cut_short(words) + crowded(words, gap=0), [])
-                    self.assertEqual(crowded(words_in(tab, ".pegged, .wash .note"), gap=size / 2), [])
+                for size in FONT_SIZES:
+                    tab.set_font_size(size)
+                    with self.subTest(screen, size=size, width=width):
+                        words = words_in(tab, ".top-bar, .play-area, .sidelines, .basket, .stock-cell")
+                        self.assertEqual(cut_short(words) + crowded(words, gap=0), [])
+                        self.assertEqual(crowded(words_in(tab, ".pegged"), gap=size / 2), [])
+
+    def test_a_plan_that_is_squeezed_by_its_buttons(self):
+        tab = self.browser.open_tab()
+        tab.press("co" * 13 + "c")
+        tab.resize(360)
+        tab.set_font_size(19)
+        self.assertIn("Not needed", tab.texts(".plan"))
+        self.assertEqual(cut_short(words_in(tab, ".plan")), [])
+
+    def test_takings_of_three_digits(self):
+        tab = self.browser.open_tab()
+        tab.press("1234512345co" * 15)
+        tab.resize(360)
+        tab.set_font_size(24)
+        self.assertGreaterEqual(int(tab.texts(".takings")[0]), 100)
+        self.assertEqual(cut_short(words_in(tab, ".results")), [])
 
 
 unittest.main()

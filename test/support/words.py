@@ -1,4 +1,5 @@
 """Finds the words of a page that can't be read, from where the browser has laid them out."""
+from itertools import takewhile
 
 # Gives each word's box, and the box that its ancestors cut it down to.
 FIND_WORDS = r"""selector => {
@@ -46,19 +47,18 @@ def cut_short(words):
 
 def crowded(words, gap):
     """The pairs of words that overlap, or that are in two matches and nearer than `gap`."""
+    words = sorted(words, key=lambda word: word["top"])
     return [
         (first["text"], second["text"])
         for position, first in enumerate(words)
-        for second in words[:position]
-        if share_a_line(first, second)
-        and space_between(first, second) < (-0.5 if first["part"] == second["part"] else gap)
+        for second in takewhile(lambda word: share_a_line(first, word), words[position + 1 :])
+        if space_between(first, second) < (-0.5 if first["part"] == second["part"] else gap)
     ]
 
 
-def share_a_line(first, second):
+def share_a_line(upper, lower):
     # A word's box is taller than its letters, so those of two lines may overlap a little.
-    shared = min(first["bottom"], second["bottom"]) - max(first["top"], second["top"])
-    return shared > (first["bottom"] - first["top"]) / 3
+    return upper["bottom"] - lower["top"] > (upper["bottom"] - upper["top"]) / 3
 
 
 def space_between(first, second):

@@ -1,9 +1,9 @@
 header { display: flex; flex-wrap: wrap; align-items: baseline; justify-content: space-between; gap: 2px 8px; }
 .forecast > svg { width: 100%; max-height: 400px; }
 
-.legend { display: flex; gap: 9px; font-size: 0.75rem; }
+.legend { display: flex; flex-wrap: wrap; gap: 0 9px; font-size: 0.75rem; }
 .legend li { display: flex; align-items: center; gap: 4px; }
-.legend i { width: 10px; height: 10px; border-radius: 50%; }
+.legend i { width: 0.625rem; height: 0.625rem; border-radius: 50%; }
 .key-hatless { background: var(--ink); }
 .key-met { border: 1.5px solid var(--gain); background: #fff; }
 .legend .key-party { border-radius: 3px; background: var(--gold); }

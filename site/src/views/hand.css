@@ -4,7 +4,7 @@
 .hand li {
   display: flex;
   flex: 1 1 0;
-  min-width: 0;
+  min-width: 6rem;
   min-height: 250px;
 }
 
@@ -27,12 +27,12 @@
 .dealt { display: flex; flex: 1; animation: deal 0.35s ease-out; }
 .hand-card:not(.fits) .dealt { filter: brightness(0.8) saturate(0.7); }
 
-.offer { padding: 4px 0; border-radius: 99px; color: var(--on-felt); font-size: 0.85rem; line-height: 18px; text-align: center; }
+.offer { padding: 4px 0; border-radius: 99px; color: var(--on-felt); font-size: 0.85rem; line-height: 1.125rem; text-align: center; }
 .fits .offer { background: var(--paper); color: var(--ink); font-weight: 700; }
 
 .ribbon {
   position: absolute;
-  top: -11px;
+  top: -0.6875rem;
   align-self: center;
   padding: 0 8px;
   border-radius: 99px;
@@ -40,7 +40,8 @@
   color: var(--ink);
   font-size: 0.72rem;
   font-weight: 700;
-  line-height: 17px;
+  line-height: 1.0625rem;
+  white-space: nowrap;
 }
 
 .controls { display: flex; flex-wrap: wrap; align-items: center; justify-content: end; gap: 8px; }

@@ -23,7 +23,7 @@
 .trick { flex: 1; align-content: center; min-height: 3.2rem; padding: 2px 7px; font-size: 0.75rem; }
 .pace { padding: 5px 0 3px; background: var(--wool); color: #fff; font-size: 0.72rem; }
 
-@container (max-width: 122px) {
+@container (max-width: 7.625rem) {
   .corners { gap: 3px; padding: 4px 4px 0; font-size: 0.9rem; }
   .wearer { font-size: 0.7rem; }
   .picture { height: 54px; }

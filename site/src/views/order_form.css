@@ -1,3 +1,4 @@
+.order { container-type: inline-size; }
 .workbench { display: grid; grid-template-columns: minmax(0, 2.1fr) repeat(2, minmax(0, 1fr)); align-items: start; gap: 14px; }
 .choices, .terms { display: flex; flex-direction: column; gap: 8px; outline: none; }
 .pattern { display: flex; border-radius: 12px; }
@@ -17,6 +18,7 @@ legend { margin: 0 0 2px; padding: 0; color: var(--faded-ink); font-size: 0.8rem
   align-items: center;
   justify-content: center;
   gap: 4px;
+  min-width: min-content;
   min-height: 34px;
   padding: 0 4px;
   border: 2px solid transparent;
@@ -41,6 +43,16 @@ legend { margin: 0 0 2px; padding: 0; color: var(--faded-ink); font-size: 0.8rem
   .workbench { grid-template-columns: repeat(2, minmax(0, 1fr)); }
   .choices { grid-column: span 2; }
   .choice { min-height: 42px; }
+}
+
+/* Large text gets fewer and wider columns. */
+@container (max-width: 33rem) {
+  .workbench { grid-template-columns: repeat(2, minmax(0, 1fr)); }
+  .choices { grid-column: 1 / -1; }
+}
+
+@container (max-width: 16rem) {
+  .workbench { grid-template-columns: minmax(0, 1fr); }
 }
 
 /* Forced colors give every choice the same border, so the chosen one is drawn in reverse. */

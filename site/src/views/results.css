@@ -3,7 +3,7 @@
 
 .applause { display: grid; gap: 10px; text-align: center; }
 .applause h2 { font: 700 1.7rem var(--font-heading); }
-.takings { font: 4.5rem/1 var(--font-heading); }
+.takings { font: min(4.5rem, 24vw)/1 var(--font-heading); }
 .choices { display: flex; flex-wrap: wrap; justify-content: center; gap: 8px; margin-top: 10px; }
 
 .parade { display: flex; align-items: end; justify-content: center; margin-bottom: 14px; }

@@ -31,7 +31,7 @@
   display: flex;
   align-items: center;
   gap: 5px;
-  height: 32px;
+  height: 2rem;
   padding: 0 5px 0 8px;
   border-radius: 8px;
   background: var(--paper);
@@ -50,9 +50,10 @@
 @keyframes hop { 50% { translate: 0 -12px; } }
 @keyframes shudder { 25% { rotate: -4deg; } 75% { rotate: 4deg; } }
 
-@container (max-width: 760px) {
+@container (max-width: 47.5rem) {
   .room { --floor: 64px; }
-  .ticket, .served .ticket { flex-direction: column; justify-content: center; gap: 0; height: 42px; padding: 0 3px; }
-  .ticket > :first-child { font-size: 0.66rem; line-height: 1.2; }
+  .ticket, .served .ticket { flex-direction: column; justify-content: center; gap: 0; height: 2.625rem; padding: 0 3px; }
+  /* Seven tickets have to fit side by side. */
+  .ticket > :first-child { font-size: min(0.66rem, 3.7cqw); line-height: 1.2; }
   .announcement p { padding: 4px 10px; font-size: 0.75rem; }
 }

@@ -1,4 +1,4 @@
-.stall { position: relative; overflow: hidden; padding-top: 58px; outline: none; }
+.stall { container-type: inline-size; position: relative; overflow: hidden; padding-top: 58px; outline: none; }
 
 /* The awning: stripes, with a scallop under each. */
 .stall::before {
@@ -24,7 +24,7 @@ header > div { flex: 1 1 15rem; }
 
 .rosette {
   position: absolute;
-  top: -8px;
+  top: -0.5rem;
   align-self: center;
   padding: 0 12px;
   border: 1px solid #b9851a;
@@ -41,4 +41,13 @@ header > div { flex: 1 1 15rem; }
 @media (max-width: 640px) {
   header > div { flex-basis: 100%; }
   .stall .offers { grid-template-columns: repeat(2, minmax(0, 1fr)); }
+}
+
+/* Large text gets fewer and wider columns. */
+@container (max-width: 33rem) {
+  .stall .offers { grid-template-columns: repeat(2, minmax(0, 1fr)); }
+}
+
+@container (max-width: 16rem) {
+  .stall .offers { grid-template-columns: minmax(0, 1fr); }
 }

@@ -9,6 +9,6 @@ header { display: flex; align-items: center; justify-content: space-between; gap
 .picture { flex: none; width: 42px; height: 36px; }
 .place { color: var(--faded-ink); }
 
-.plan { display: flex; flex-wrap: wrap; gap: 3px; color: var(--faded-ink); font-size: 0.75rem; }
+.plan { display: flex; flex-wrap: wrap; gap: 3px; color: var(--faded-ink); font-size: 0.75rem; overflow-wrap: normal; }
 .stop { padding: 1px 7px; border-radius: 99px; background: #efe3c8; color: var(--ink); white-space: nowrap; }
 .due { background: var(--gold); font-weight: 700; }

@@ -1,5 +1,5 @@
 .wash { --thread: #9fc3cf; background: linear-gradient(#d3eaf0, #eef6ee); }
-.washing-line { display: grid; grid-template-columns: repeat(auto-fill, minmax(70px, 1fr)); row-gap: 8px; }
+.washing-line { display: grid; grid-template-columns: repeat(auto-fill, minmax(4.375rem, 1fr)); row-gap: 8px; }
 
 .pegged { position: relative; display: flex; flex-direction: column; align-items: center; font-size: 0.75rem; text-align: center; }
 
@@ -13,7 +13,7 @@
 .pegged.back .picture { transform-origin: 50% 70%; animation: shrink 1.4s cubic-bezier(0.6, -0.5, 0.4, 1.6); }
 
 .sizes { display: flex; align-items: center; gap: 2px; }
-.when { margin-top: 2px; color: var(--faded-ink); line-height: 1.2; }
+.when { margin: 2px 0.25rem 0; color: var(--faded-ink); line-height: 1.2; }
 .back .when { color: var(--gain); font-weight: 700; letter-spacing: -0.02em; }
 
 @keyframes sway { from { rotate: -3deg; } to { rotate: 3deg; } }
