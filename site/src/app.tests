@@ -1,6 +1,10 @@
-// Season 1 opens with a giant, a gnome, a doll and a mouse, and a hand of sizes 5, 2, 1, 7 and 4.
 import json
 import test_tabs { BrowserTab, css, open_tab, role, wait }
+import ./helpers {
+  basket, bought_cashmere, choose_hat, first_evening, hoard_of, hold_key, morning_of, open_game,
+  open_phone, store_save, stored_diary, three_changes, till, tonight, unraveled_merino,
+  washed_lambswool,
+}
 import ./rules/diary { Diary }
 import ./rules/game { Move }
 import ./rules/rival
@@ -33,19 +37,6 @@ test "a hat of the wrong size is tried on and handed back" {
   expect tab.count(css(".queue .hat")) == 0 and tab.count(css(".complaint")) == 0
   expect tab.is_visible("Card 5: size 4 lambswool bobble hat")
 }
-
-// Serves all four for 3 + 5 + 8, and then 3 + 3 for the beret, which leaves 32 in the till.
-fn first_evening() -> BrowserTab {
-  tab = open_tab("/")
-  tab.click("Card 4: size 7 lambswool bobble hat")
-  tab.click("Card 2: size 2 merino bobble hat")
-  tab.click("Card 3: size 1 cashmere bobble hat")
-  tab.click("Card 4: size 3 lambswool beret")
-  tab.click("Close and wash up")
-  tab
-}
-
-fn till(tab: BrowserTab) -> Text { tab.texts(css(".till .coins")).join("") }
 
 test "closing reports the day, and opening starts the next" {
   tab = first_evening()
@@ -171,23 +162,9 @@ test "the stall says when the plan needs a wash tonight" {
 test "the stall warns of an offer that would leave no coin for its soap" {
   (moves, warnings, rosettes) = each((`["close"]`, 0, 1), (`["rummage","close"]`, 1, 0))
   tab = open_tab("/")
-  tab.store(:unsent, "shrinking-deck", `{"season":78,"moves":` + moves + "}")
+  store_save(tab, `{"season":78,"moves":` + moves + "}")
   expect tab.count(css(".shortfall")) == warnings and tab.count(css(".rosette")) == rosettes
   expect tab.count(css(".offer:nth-child(3) .shortfall")) == warnings
-}
-
-// A tab in which Aunt Purl has played season 1 up to the morning of this day.
-fn morning_of(day: Int) -> BrowserTab {
-  var diary = Diary {}, shop = diary.game()
-  while shop.day + 1 < day {
-    move = rival.next_move(shop)
-    shop.play(move)
-    diary.moves.push(move)
-  }
-
-  tab = open_tab("/")
-  tab.store(:unsent, "shrinking-deck", json.encode(diary))
-  tab
 }
 
 test "a season ends with accounts that add up, and the next starts afresh" {
@@ -221,9 +198,7 @@ test "the last day's forecast stops at the end of the season" {
 
 test "a day can be played by the keys, and one that's held counts once" {
   tab = open_tab("/")
-  tab.key_down("4")
-  tab.key_repeat("4")
-  tab.key_up("4")
+  hold_key(tab, "4")
   expect till(tab) == "13"
   tab.press("r")
   expect till(tab) == "11" and tab.count(css(".place", text: "Set aside")) == 2
@@ -294,18 +269,13 @@ type Fumble = enter | shift_enter | held_enter | escape | arrow | tab | pause | 
 test "no run of keys gives up a season, unless it picks Start or a number" {
   set_time_limit(180s)
   played = Diary { moves: if each(true, false) { [:rummage] } else { [:rummage, :close] } }
-  tab = open_tab("/")
-  tab.store(:unsent, "shrinking-deck", json.encode(played))
+  tab = open_game(played)
   tab.focus("New season")
   for fumble in [Fumble.enter, each(Fumble.all), each(Fumble.all), :enter, :enter] {
     match fumble {
       :enter | :escape => tab.press(fumble.name)
       :shift_enter => tab.press("shift+enter")
-      :held_enter => {
-        tab.key_down("enter")
-        tab.key_repeat("enter")
-        tab.key_up("enter")
-      }
+      :held_enter => hold_key(tab, "enter")
       :arrow => tab.press("left")
       :tab => {
         tab.press("tab")
@@ -318,7 +288,7 @@ test "no run of keys gives up a season, unless it picks Start or a number" {
       }
     }
 
-    saved = json.decode<Diary>(tab.stored(:unsent, "shrinking-deck") else "")
+    saved = stored_diary(tab)
     expect saved.season == 1 and saved.moves.starts_with(played.moves)
   }
 }
@@ -350,7 +320,7 @@ test "two tabs share one game" {
 test "a damaged save gives a game that can be played" {
   tab = open_tab("/")
   area: test_tabs.TabStorageArea = each(:unsent, :local)
-  tab.store(area, "shrinking-deck", each("moths", `{"season":0}`, `{"moves":["open"]}`))
+  store_save(tab, each("moths", `{"season":0}`, `{"moves":["open"]}`), area: area)
   tab.reload()
   tab.press("4")
   expect till(tab) == "13"
@@ -514,21 +484,6 @@ test "on every screen, the keyboard finds each tip and thread that the pointer d
   }
 }
 
-// A tab in which the player has bought all that they could, until the deck has this many hats.
-fn hoard_of(hats: Int) -> BrowserTab {
-  var diary = Diary { season: 448 }, shop = diary.game()
-  while shop.deck.cards.count(card => card.place is not :gone) < hats {
-    purchase = [Move.buy(3), :buy(2), :buy(1), :buy(0)].first_where(it => shop.allows(it))
-    move = purchase else rival.next_move(shop)
-    shop.play(move)
-    diary.moves.push(move)
-  }
-
-  tab = open_tab("/")
-  tab.store(:unsent, "shrinking-deck", json.encode(diary))
-  tab
-}
-
 test "a large deck that's shown on one page can be put back in pages" {
   set_time_limit(120s)
   tab = hoard_of(26)
@@ -548,8 +503,6 @@ test "whatever page size is chosen for a large deck, that many rows show and the
     expect tab.value("Rows per page") == "{page_size}"
   }
 }
-
-fn basket(tab: BrowserTab) -> Text { tab.texts(css(".basket li")).join(", ") }
 
 test "each Unravel button says what it gives, which goes in the basket" {
   tab = first_evening()
@@ -571,25 +524,19 @@ test "the basket shows by day, and gains a ball on the morning of a pom-pom" {
   expect tab.is_visible("Thursday") and basket(tab) == "0 lambswool, 0 merino, 1 cashmere"
 }
 
-fn choose(tab: BrowserTab, size: Int, wool: Str, style: Str = "bobble hat") {
-  tab.click("Size {size}")
-  tab.click(role(:radio, wool))
-  tab.click(role(:radio, style))
-}
-
 fn order_slip(tab: BrowserTab) -> Text { tab.texts(css(".order .slip li")).join(", ") }
 
 test "the order form shows the chosen hat's card, yarn, price, ready day, route and profit" {
   tab = first_evening()
-  choose(tab, 7, "Merino")
+  choose_hat(tab, 7, "Merino")
   expect tab.texts(css(".pattern :is(.size-tag, span.wool, .style)"))
     == ["size 7", "Merino", "bobble hat"]
   expect tab.texts(css(".terms > :is(p, button)"))
     == ["Ready on Wed 3", "0 balls from the basket, 7 bought at 2 each", "Order for 15"]
   expect order_slip(tab) == "Thu 4 size 7 giant +5, Mon 6 size 6 troll +5, Price −15, Loss −5"
-  choose(tab, 7, "Merino", style: "top hat")
+  choose_hat(tab, 7, "Merino", style: "top hat")
   expect tab.is_visible("Order the size 7 merino top hat for 17")
-  choose(tab, 3, "Lambswool", style: "top hat")
+  choose_hat(tab, 3, "Lambswool", style: "top hat")
   expect order_slip(tab)
     == "Fri 5 size 3 wash −1, Mon 6 size 2 wash −1, Tue 7 size 1 mouse +3, Price −6, Loss −5"
 }
@@ -607,7 +554,7 @@ test "an order takes its yarn and coins, outlasts a reload, and can be undone" {
   tab = first_evening()
   button = "Order the size 7 merino bobble hat for 5"
   tab.click("Unravel the size 5 merino bobble hat")
-  choose(tab, 7, "Merino")
+  choose_hat(tab, 7, "Merino")
   expect tab.texts(css(".in-basket")) == ["0", "5", "0"]
   expect tab.is_visible("5 balls from the basket, 2 bought at 2 each")
   expect order_slip(tab) == "Thu 4 size 7 giant +5, Mon 6 size 6 troll +5, Price −5, Profit +5"
@@ -620,7 +567,7 @@ test "an order takes its yarn and coins, outlasts a reload, and can be undone" {
   expect tab.is_visible("It's on the needles. The knitter takes only one order each evening.")
 
   tab.click("Undo")
-  choose(tab, 7, "Merino")
+  choose_hat(tab, 7, "Merino")
   expect till(tab) == "32" and basket(tab) == "0 lambswool, 5 merino, 0 cashmere"
   expect not tab.is_disabled(button)
   tab.click("Undo")
@@ -630,7 +577,7 @@ test "an order takes its yarn and coins, outlasts a reload, and can be undone" {
 
 test "the deck lists a hat on the needles with its ready day, and nothing can be done to it" {
   tab = first_evening()
-  choose(tab, 5, "Cashmere")
+  choose_hat(tab, 5, "Cashmere")
   tab.click("Order the size 5 cashmere bobble hat for 16")
   expect tab.texts(css("#deck .wool-cashmere .stop")) == ["Fri 5 human"]
   expect tab.texts(css(".offer .verdict"))[1] == "Loss −11" and tab.count(css(".rosette")) == 0
@@ -645,13 +592,12 @@ test "the deck lists a hat on the needles with its ready day, and nothing can be
 }
 
 test "the order form warns of running out of soap, and says when the till is too low" {
-  tab = open_tab("/")
-  tab.store(:unsent, "shrinking-deck", `{"season":29,"moves":["close"]}`)
-  choose(tab, 3, "Cashmere")
+  tab = open_game(Diary { season: 29, moves: [:close] })
+  choose_hat(tab, 3, "Cashmere")
   expect order_slip(tab) == "Thu 4 size 3 gnome +8, Tue 7 size 2 doll +8, Price −10, Profit +6"
   expect not tab.is_disabled("Order the size 3 cashmere bobble hat for 10")
   expect tab.texts(css(".order .notice")) == ["You'd run short of coins for soap."]
-  choose(tab, 3, "Cashmere", style: "deerstalker")
+  choose_hat(tab, 3, "Cashmere", style: "deerstalker")
   expect tab.is_disabled("Order the size 3 cashmere deerstalker for 11")
   expect tab.texts(css(".order .notice")) == ["You can't pay: the till has 10."]
   tab.click("Best order size 4 lambswool bobble hat for 5, profit +4")
@@ -660,9 +606,8 @@ test "the order form warns of running out of soap, and says when the till is too
 
 test "the order form says when it's too late in the season" {
   set_time_limit(120s)
-  tab = open_tab("/")
   moves = List.filled_by(25, turn => if turn % 2 == 0 { Move.close } else { Move.open })
-  tab.store(:unsent, "shrinking-deck", json.encode(Diary { moves }))
+  tab = open_game(Diary { moves })
   expect tab.is_visible("Ready on Fri 15") and tab.is_visible("There's no best order to suggest.")
   expect order_slip(tab) == "Fri 15 size 7 giant +6, Price −8, Loss −2"
   if each(false, true) { tab.click("Order the size 7 lambswool bobble hat for 8") }
@@ -677,7 +622,7 @@ test "pointing at the chosen hat, or one on the needles, draws a thread from its
   set_time_limit(120s)
   tab = first_evening()
   thread = "105,39 147,39 231,77 231,77 315,115 651,115"
-  choose(tab, 7, "Merino")
+  choose_hat(tab, 7, "Merino")
   tab.hover(css(".offer:nth-child(1)"))
   expect tab.attribute(css(".yarn"), "points") != thread
   tab.hover(css(".pattern"))
@@ -714,10 +659,7 @@ test "a hat can be chosen, ordered, followed and taken back by the keys alone" {
 
 test "on a phone, a hat can be ordered by touch, and nothing is cut off" {
   set_time_limit(180s)
-  tab = test_tabs.open_blank_tab()
-  tab.add_touch_screen()
-  tab.resize(360, 740)
-  tab.visit("/")
+  tab = open_phone()
   for target in [
     "Close and wash up",
     "Unravel the size 5 merino bobble hat",
@@ -738,7 +680,7 @@ test "on a phone, a hat can be ordered by touch, and nothing is cut off" {
 test "an order that's made in one tab closes the form in another" {
   first = first_evening()
   second = open_tab("/")
-  choose(second, 2, "Merino")
+  choose_hat(second, 2, "Merino")
   first.click("Order the size 7 lambswool bobble hat for 8")
   expect till(second) == "24" and second.count(css(".order button")) == 0
   expect second.is_checked("Size 7")
@@ -753,23 +695,6 @@ test "the rules say what an order costs" {
   expect tab.texts(css(".yarn-rules li"))[2]
     == "You pay 1 at once, plus each missing ball (lambswool 1, merino 2, cashmere 3), plus the "
       + "style (bobble hat 0, beret 2, top hat 2, wizard hat 3, deerstalker 1)."
-}
-
-fn tonight(tab: BrowserTab) -> List<Text> { tab.texts(css(".tonight .deed")) }
-
-const bought_cashmere = "Bought the size 5 cashmere bobble hat"
-const washed_lambswool = "Washed the size 6 lambswool bobble hat"
-const unraveled_merino = "Unraveled the size 5 merino bobble hat"
-
-fn three_changes() -> BrowserTab {
-  tab = first_evening()
-  expect not tab.is_visible("Tonight")
-  tab.click("Buy the size 5 cashmere bobble hat for 11")
-  tab.click("Wash the size 6 lambswool bobble hat")
-  tab.click("Unravel the size 5 merino bobble hat")
-  expect tab.is_visible("Tonight") and till(tab) == "20"
-  expect tonight(tab) == [bought_cashmere, washed_lambswool, unraveled_merino]
-  tab
 }
 
 test "a purchase that's taken back is for sale again, and the other changes outlast a reload" {
@@ -799,7 +724,7 @@ test "after a wash is taken back, Undo takes back the rest of the list from its 
 test "an order that's taken back returns its coins and yarn, and another can be made" {
   tab = first_evening()
   tab.click("Unravel the size 5 merino bobble hat")
-  choose(tab, 7, "Merino")
+  choose_hat(tab, 7, "Merino")
   tab.click("Order the size 7 merino bobble hat for 5")
   tab.click("Buy the size 3 lambswool top hat for 5")
   expect tab.is_visible("On the needles, ready Wed 3")
@@ -867,9 +792,7 @@ test "Take back counts once for a double click, or for a key that's held down" {
     tab.double_click(button)
   } else {
     tab.focus(button)
-    tab.key_down("enter")
-    tab.key_repeat("enter")
-    tab.key_up("enter")
+    hold_key(tab, "enter")
   }
 
   expect tab.is_visible("Unravel the size 4 lambswool bobble hat")
@@ -894,13 +817,7 @@ test "Undo counts once for a double click or tap, and again for a click that com
   button = each("Undo", "Undo last change")
   is_phone = each(false, true)
   three_changes().close()
-  tab = test_tabs.open_blank_tab()
-  if is_phone {
-    tab.add_touch_screen()
-    tab.resize(360, 740)
-  }
-
-  tab.visit("/")
+  tab = if is_phone { open_phone() } else { open_tab("/") }
   tab.focus(button)  // This scrolls it to the middle of the window.
   if is_phone {
     for _ in 0..2 { tab.tap(button) }
@@ -926,7 +843,7 @@ test "each quick press of U, or of Enter on Undo, takes back one change" {
 }
 
 fn order_and_wash(tab: BrowserTab) {
-  choose(tab, 5, "Cashmere")
+  choose_hat(tab, 5, "Cashmere")
   tab.click("Order the size 5 cashmere bobble hat for 16")
   tab.click("Wash the size 4 lambswool bobble hat")
   expect tab.texts(css(".offer .verdict"))[1] == "Loss −11"
@@ -947,10 +864,7 @@ test "Take back works by the keys alone, and the focus stays nearby" {
 test "on a phone, Take back works by touch, and nothing is cut off" {
   set_time_limit(180s)
   first_evening().close()
-  tab = test_tabs.open_blank_tab()
-  tab.add_touch_screen()
-  tab.resize(360, 740)
-  tab.visit("/")
+  tab = open_phone()
   order_and_wash(tab)
   for part in ["html", ".tonight", ".tonight li:first-child", ".tonight li:first-child button"] {
     expect not tab.overflows_horizontally(css(part))
@@ -990,13 +904,13 @@ test "Take back works from either of two tabs, which share one list" {
 test "a long list works, with a line for every clean hat of a large deck" {
   set_time_limit(180s)
   tab = hoard_of(51)
-  var diary = json.decode<Diary>(tab.stored(:unsent, "shrinking-deck") else "")
+  var diary = stored_diary(tab)
   shop = diary.game()
   for id, card in shop.deck.cards {
     if card.place is :pile { diary.play(:unravel(id)) }
   }
 
-  tab.store(:unsent, "shrinking-deck", json.encode(diary))
+  store_save(tab, json.encode(diary))
   lines = tonight(tab)
   purchases = shop.bought.size
   expect lines.size == purchases + shop.deck.hats_at(:pile).size
@@ -1010,7 +924,7 @@ fn older_game() -> BrowserTab {
     + `{"buy":1},{"wash":1},{"unravel":2}]`
 
   tab = test_tabs.open_blank_tab()
-  tab.store(:local, "shrinking-deck", `{"season":1,"moves":` + moves + `,"best_takings":15}`)
+  store_save(tab, `{"season":1,"moves":` + moves + `,"best_takings":15}`, area: :local)
   tab.visit("/")
   tab
 }
@@ -1038,7 +952,7 @@ test "a game that an older build saved goes on in two tabs, and keeps its best t
 
 test "an older build's game doesn't come back in place of a damaged save" {
   tab = older_game()
-  tab.store(:unsent, "shrinking-deck", "moths")
+  store_save(tab, "moths")
   tab.reload()
   expect till(tab) == "10"
 }

@@ -1,9 +1,10 @@
 // Small seasons, written by hand, for the tests of the rules.
 import ./deck { slots }
-import ./game { Game }
+import ./diary { Diary }
+import ./game { Game, Move }
 import ./hats { Hat, Wool }
 import ./rival
-import ./season { Day, Season, season_days }
+import ./season { Day, Season, SeasonNumber, season_days }
 
 // A game in which nobody comes after the days that are given.
 pub fn game_with(stock: [Hat], first_days: [Day]) -> Game {
@@ -29,4 +30,20 @@ pub fn monday_evening() -> Game {
   var game = Game(Season(1))
   while game.phase is :trading { game.play(rival.next_move(game)) }
   game
+}
+
+// The save of a season that's been played this far, by Aunt Purl unless another player is given.
+pub fn played_until(
+  number: SeasonNumber,
+  is_far_enough: fn(Game) -> Bool,
+  next_move: fn(Game) -> Move = rival.next_move,
+) -> Diary {
+  var diary = Diary { season: number }, game = diary.game()
+  while not is_far_enough(game) {
+    move = next_move(game)
+    game.play(move)
+    diary.moves.push(move)
+  }
+
+  diary
 }
