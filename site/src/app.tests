@@ -1,6 +1,7 @@
+// The page as a whole. Each of its subjects has a file of tests in page_tests/.
 import json
 import test_tabs { BrowserTab, css, open_tab, role, wait }
-import ./helpers {
+import ./page_tests/helpers {
   basket, bought_cashmere, choose_hat, first_evening, hoard_of, hold_key, morning_of, open_game,
   open_phone, store_save, stored_diary, three_changes, till, tonight, unraveled_merino,
   washed_lambswool,
@@ -12,32 +13,6 @@ import ./rules/season { Season }
 
 with test_tabs
 
-test "the hand shows what each hat would earn, and refills" {
-  tab = open_tab("/")
-  expect tab.texts(css(".hand .offer"))
-    == ["Fits nobody", "Rent for 5", "Rent for 8", "Rent for 3", "Fits nobody"]
-  tab.click("Card 3: size 1 cashmere bobble hat")
-  expect tab.count(css(".hand-card")) == 5
-  expect not tab.is_visible("Card 3: size 1 cashmere bobble hat")
-}
-
-test "the customer of a hat's size wears it and pays" {
-  tab = open_tab("/")
-  tab.click("Card 2: size 2 merino bobble hat")
-  expect tab.texts(css(".ticket")) == ["giant size 7", "gnome size 3", "paid 5", "mouse size 1"]
-  expect tab.count(css(".queue .hat")) == 1 and tab.count(css(".served .wool-merino")) == 1
-}
-
-test "a hat of the wrong size is tried on and handed back" {
-  tab = open_tab("/")
-  tab.click("Card 5: size 4 lambswool bobble hat")
-  expect tab.is_visible("“It slips over my eyes. I take a size 3.”")
-  expect tab.count(css(".queue .hat")) == 1
-  wait(3s)
-  expect tab.count(css(".queue .hat")) == 0 and tab.count(css(".complaint")) == 0
-  expect tab.is_visible("Card 5: size 4 lambswool bobble hat")
-}
-
 test "closing reports the day, and opening starts the next" {
   tab = first_evening()
   expect tab.is_visible("Monday evening") and till(tab) == "32"
@@ -46,43 +21,10 @@ test "closing reports the day, and opening starts the next" {
   expect tab.is_visible("Tuesday") and tab.is_visible("Day 2 of 15 · season 1")
 }
 
-test "a purchase is paid for, outlasts a reload, and can be undone" {
-  tab = first_evening()
-  expect tab.is_disabled("Undo")
-  tab.click("Buy the size 7 cashmere top hat for 16")
-  tab.click("Buy the size 5 cashmere bobble hat for 11")
-  tab.reload()
-  expect till(tab) == "5" and tab.count(css(".stamp")) == 2
-  expect tab.is_disabled("Buy the size 4 merino bobble hat for 6")
-  expect not tab.is_disabled("Buy the size 3 lambswool top hat for 5")
-  tab.click("Undo")
-  expect till(tab) == "16" and tab.count(css(".stamp")) == 1
-}
-
 test "a double click doesn't also rent out the card that's drawn" {
   tab = open_tab("/")
   tab.double_click("Card 4: size 7 lambswool bobble hat")
   expect till(tab) == "13"
-}
-
-test "the forecast shows today and the next seven days" {
-  tab = open_tab("/")
-  expect tab.count(css(".column")) == 8 and tab.count(css(".hatless")) == 37
-  friday = `.column[aria-label="Fri 5: 1 giant, 3 humans at a party, 1 doll"]`
-  expect tab.attribute(css(friday), "transform") == "translate(189 0)"
-  expect tab.attribute(css("{friday} .cell:has(.party)"), "transform") == "translate(0 115)"
-  expect tab.count(css("{friday} .cell:has(.party) circle")) == 3
-  tab.click("Card 4: size 7 lambswool bobble hat")
-  expect tab.count(css(".met")) == 1
-}
-
-test "pointing at a card draws its wash on the forecast" {
-  tab = open_tab("/")
-  tab.hover("Card 1: size 5 merino bobble hat")
-  expect tab.is_visible(
-    "Washed tonight, the size 5 merino bobble hat is back on Wed 3 as a size 4."
-  )
-  expect tab.attribute(css(".yarn"), "points") == "21,115 21,115 105,153 651,153"
 }
 
 test "the washing line says when each hat is back, and at what size" {
@@ -124,49 +66,6 @@ test "a clean hat can be washed for a coin, or unraveled for nothing" {
   expect till(tab) == "32" and tab.is_visible("Your deck: 8 hats") and tab.is_disabled("Undo")
 }
 
-test "the advice shows each hat at the size that it will have on the day" {
-  tab = first_evening()
-  expect tab.texts(css(".offer:nth-child(1) .slip li"))
-    == ["Thu 4 size 7 giant +8", "Wed 8 size 6 troll +8", "Price −16", "Profit 0"]
-  expect tab.texts(css(".offer:nth-child(4) .slip li"))[..3]
-    == ["Tue 2 size 3 gnome +3", "Mon 6 size 2 wash −1", "Tue 7 size 1 mouse +3"]
-  expect tab.texts(css(".offer .verdict")) == ["Profit 0", "Profit +5", "Loss −4", "Profit 0"]
-  expect tab.texts(css(".offer:has(.rosette) .verdict")) == ["Profit +5"]
-  expect tab.attribute(css(".yarn"), "points") == "21,115 189,115 315,153 651,153"
-}
-
-test "a hat that was bought for a party is flagged when someone asks for it sooner" {
-  tab = first_evening()
-  party_dots = css(`.column[aria-label^="Fri 5"] .cell:has(.party) .hatless`)
-  expect tab.count(party_dots) == 1
-  tab.click("Buy the size 5 cashmere bobble hat for 11")
-  expect tab.count(party_dots) == 0
-  expect tab.texts(css("#deck .wool-cashmere .stop")) == ["Fri 5 human"]
-
-  // This leaves five clean hats for the morning, so the new one is sure to be dealt.
-  tab.click("Unravel the size 6 lambswool bobble hat")
-  tab.click("Unravel the size 4 lambswool bobble hat")
-  tab.click("Open the shop")
-  expect tab.texts(css(".hand-card:has(.wool-cashmere) .ribbon")) == ["Save for Fri 5?"]
-}
-
-test "the stall says when the plan needs a wash tonight" {
-  tab = first_evening()
-  tab.click("Buy the size 4 merino bobble hat for 6")
-  expect tab.has_text(css(".reminder"), "washing 1 clean hat tonight")
-  expect tab.texts(css(".due")) == ["Mon 1 wash"]
-  tab.click("Wash the size 4 merino bobble hat")
-  expect tab.count(css(".reminder")) == 0
-}
-
-test "the stall warns of an offer that would leave no coin for its soap" {
-  (moves, warnings, rosettes) = each((`["close"]`, 0, 1), (`["rummage","close"]`, 1, 0))
-  tab = open_tab("/")
-  store_save(tab, `{"season":78,"moves":` + moves + "}")
-  expect tab.count(css(".shortfall")) == warnings and tab.count(css(".rosette")) == rosettes
-  expect tab.count(css(".offer:nth-child(3) .shortfall")) == warnings
-}
-
 test "a season ends with accounts that add up, and the next starts afresh" {
   set_time_limit(120s)
   tab = first_evening()
@@ -188,12 +87,6 @@ test "a season ends with accounts that add up, and the next starts afresh" {
 
   tab.click("Next season")
   expect tab.is_visible("Day 1 of 15 · season 2") and till(tab) == "10"
-}
-
-test "the last day's forecast stops at the end of the season" {
-  tab = morning_of(15)
-  expect tab.texts(css(".column:not(.past) .date")) == ["Fri 15"]
-  expect tab.count(css(".ticket")) == 7
 }
 
 test "a day can be played by the keys, and one that's held counts once" {
@@ -293,20 +186,6 @@ test "no run of keys gives up a season, unless it picks Start or a number" {
   }
 }
 
-test "the hint gives the odds of a rummage, and a tip explains a fee" {
-  tab = open_tab("/")
-  expect tab.is_visible("Pick a hat to rent it out. The pile has 3 hats, and 1 would fit.")
-  for key in ["4", "2", "3"] { tab.press(key) }
-  expect tab.is_visible("Pick a hat to rent it out. The pile is empty.")
-  expect tab.is_disabled("Rummage 2")
-  expect tab.attribute("Card 4: size 3 lambswool beret", "data-tip")
-    == "3 for the wool + 3 for tricks"
-  tab.press("4")
-  expect tab.is_visible("Every head has a hat!")
-  tab.click("Close and wash up")
-  expect tab.is_focused(css("#date"))
-}
-
 test "two tabs share one game" {
   first = open_tab("/")
   second = open_tab("/")
@@ -352,52 +231,6 @@ test "nothing that's pressed at random breaks the page" {
   morning_of(each(1, 12)).run_random_steps(60)
 }
 
-test "a card gives its size, fee and pace, and its offer includes its trick" {
-  tab = open_tab("/")
-  tab.press("4")
-  expect tab.texts(css(".hand .wearer")) == ["human", "doll", "mouse", "gnome", "fox"]
-  expect tab.texts(css(".hand .size-tag")) == [5, 2, 1, 3, 4].map(it => "size {it}")
-  expect tab.texts(css(".hand .corners .coins")) == ["5", "5", "8", "3", "3"]
-  expect tab.texts(css(".hand .pace"))[1..4]
-    == ["Shrinks in 2 nights", "Shrinks in 3 nights", "Shrinks in 1 night"]
-  expect tab.texts(css(".hand .offer"))[3] == "Rent for 4"
-}
-
-test "the day's report leaves out those who went without, and what was spent" {
-  tab = open_tab("/")
-  for key in ["3", "r", "c"] { tab.press(key) }
-  expect tab.texts(css(".day-report")) == ["You served 1 of 4 today, and took 8."]
-}
-
-test "the forecast follows an offer, or a hat that's already in the wash" {
-  set_time_limit(120s)
-  tab = first_evening()
-  tab.hover(css(".offer:nth-child(1)"))
-  expect tab.is_visible("The advice finds 2 visitors for the size 7 cashmere top hat.")
-  expect tab.attribute(css(".yarn"), "points") == "21,39 147,39 273,77 315,77 441,115 651,115"
-
-  // The doll's hat is a mouse's by Wednesday, and waits for the wedding on day 8.
-  tab.hover(css("#deck .size-cell.wool-merino", text: "size 2"))
-  expect tab.attribute(css(".yarn"), "points") == "21,229 21,229 105,267 315,267 399,305"
-}
-
-test "each Buy button adds the hat that it's under" {
-  set_time_limit(120s)
-  (hat, price) = each(
-    ("size 7 cashmere top hat", 16),
-    ("size 5 cashmere bobble hat", 11),
-    ("size 4 merino bobble hat", 6),
-    ("size 3 lambswool top hat", 5),
-  )
-
-  tab = first_evening()
-  tab.click("Buy the {hat} for {price}")
-  expect till(tab) == "{32 - price}" and tab.is_visible("Your deck: 9 hats")
-  expect tab.is_visible("Unravel the {hat}")
-  tab.press("u")
-  expect till(tab) == "32" and not tab.is_visible("Unravel the {hat}")
-}
-
 test "with an empty till, a hat can be unraveled but not washed" {
   tab = first_evening()
   tab.click("Buy the size 7 cashmere top hat for 16")
@@ -406,30 +239,6 @@ test "with an empty till, a hat can be unraveled but not washed" {
   expect till(tab) == "0" and tab.count(css(".rosette")) == 0
   expect tab.is_disabled("Wash the size 5 merino bobble hat")
   expect not tab.is_disabled("Unravel the size 5 merino bobble hat")
-}
-
-test "the Rummage button swaps the two hats that fit nobody, and keeps the rest" {
-  tab = open_tab("/")
-  tab.click("Rummage 2")
-  expect till(tab) == "8" and tab.count(css(".place", text: "Set aside")) == 2
-  expect tab.texts(css(".hand .size-tag"))[1..4] == ["size 2", "size 1", "size 7"]
-}
-
-test "at a party the fee is doubled, and only a hat that the plan keeps back is flagged" {
-  tab = morning_of(5)
-  expect tab.attribute("Card 3: size 5 lambswool bobble hat", "data-tip")
-    == "3 for the wool + 3 for the party"
-  expect tab.count(css(".fits")) == 3 and tab.texts(css(".ribbon")) == ["Save for Tue 7?"]
-  tab.click("Card 3: size 5 lambswool bobble hat")
-  expect tab.texts(css(".ticket"))[1..4] == ["paid 6", "human size 5", "human size 5"]
-}
-
-test "a hat isn't to be saved if the plan would only pay to wash it" {
-  // The troll's hat is to be washed on Thu 4, for a human on Fri 5. Renting it now does that job.
-  tab = morning_of(3)
-  expect tab.texts(css(".fits .wearer")).has("troll")
-  expect tab.texts(css(".hand-card:has(.ribbon) .wearer")) == ["mouse"]
-  expect tab.texts(css(".ribbon")) == ["Save for Wed 8?"]
 }
 
 test "opening the shop moves the focus to the date" {
@@ -616,21 +425,6 @@ test "the order form says when it's too late in the season" {
   expect tab.texts(css(".order .notice"))
     == ["It's too late to order. A hat takes 2 nights, so it would come after the last day."]
   expect tab.count(css(".order button")) == 0 and tab.texts(css(".target")) == ["To beat 267"]
-}
-
-test "pointing at the chosen hat, or one on the needles, draws a thread from its ready day" {
-  set_time_limit(120s)
-  tab = first_evening()
-  thread = "105,39 147,39 231,77 231,77 315,115 651,115"
-  choose_hat(tab, 7, "Merino")
-  tab.hover(css(".offer:nth-child(1)"))
-  expect tab.attribute(css(".yarn"), "points") != thread
-  tab.hover(css(".pattern"))
-  expect tab.attribute(css(".yarn"), "points") == thread
-  tab.click("Order the size 7 merino bobble hat for 15")
-  tab.hover(css(".offer:nth-child(1)"))
-  tab.hover(css(".place", text: "On the needles, ready Wed 3"))
-  expect tab.attribute(css(".yarn"), "points") == thread
 }
 
 test "a hat can be chosen, ordered, followed and taken back by the keys alone" {
@@ -873,22 +667,6 @@ test "on a phone, Take back works by touch, and nothing is cut off" {
   tab.tap("Take back: Ordered the size 5 cashmere bobble hat")
   expect till(tab) == "31" and tonight(tab) == ["Washed the size 4 lambswool bobble hat"]
   expect tab.texts(css(".offer:nth-child(2):has(.rosette) .verdict")) == ["Profit +5"]
-}
-
-test "Take back leaves the thread on the hat that was last pointed at, if it's still there" {
-  set_time_limit(120s)
-
-  // This uses no mouse, which would point at other hats as the page scrolled under it.
-  tab = open_tab("/")
-  for key in ["4", "2", "3", "4", "c"] { tab.press(key) }
-  tab.press_in("Buy the size 5 cashmere bobble hat for 11", "enter")
-  tab.press_in("Buy the size 3 lambswool top hat for 5", "enter")
-  tab.press_in("Buy the size 4 merino bobble hat for 6", "enter")
-  tab.focus("Wash the size 3 lambswool top hat")
-  tab.press_in("Take back: {bought_cashmere}", "enter")
-  expect tab.is_visible("The advice finds 2 visitors for the size 3 lambswool top hat.")
-  tab.press_in("Take back: Bought the size 3 lambswool top hat", "enter")
-  expect tab.is_visible("The advice finds 1 visitor for the size 5 cashmere bobble hat.")
 }
 
 test "Take back works from either of two tabs, which share one list" {

@@ -2,10 +2,10 @@
 // of sizes 5, 2, 1, 7 and 4.
 import json
 import test_tabs { BrowserTab, TabStorageArea, css, open_blank_tab, open_tab, role }
-import ./rules/diary { Diary }
-import ./rules/game { Game, Move }
-import ./rules/rival
-import ./rules/samples { played_until }
+import ../rules/diary { Diary }
+import ../rules/game { Game, Move }
+import ../rules/rival
+import ../rules/samples { played_until }
 
 // The tests have their own copy of the key, since a change to it would lose every player's game.
 const save_key = "shrinking-deck"
