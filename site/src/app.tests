@@ -1,13 +1,10 @@
 // The page as a whole. Each of its subjects has a file of tests in page_tests/.
-import json
-import test_tabs { BrowserTab, css, open_tab, role, wait }
+import test_tabs { BrowserTab, css, open_tab, wait }
 import ./page_tests/helpers {
-  basket, bought_cashmere, choose_hat, first_evening, hoard_of, hold_key, morning_of, open_game,
-  open_phone, store_save, stored_diary, three_changes, till, tonight, unraveled_merino,
-  washed_lambswool,
+  basket, bought_cashmere, choose_hat, first_evening, hold_key, morning_of, open_game, open_phone,
+  store_save, stored_diary, three_changes, till, tonight, unraveled_merino, washed_lambswool,
 }
 import ./rules/diary { Diary }
-import ./rules/game { Move }
 import ./rules/rival
 import ./rules/season { Season }
 
@@ -25,45 +22,6 @@ test "a double click doesn't also rent out the card that's drawn" {
   tab = open_tab("/")
   tab.double_click("Card 4: size 7 lambswool bobble hat")
   expect till(tab) == "13"
-}
-
-test "the washing line says when each hat is back, and at what size" {
-  tab = first_evening()
-  expect tab.texts(css(".pegged")) == [
-    "size 7 → size 6 tomorrow",
-    "size 3 → size 2 tomorrow",
-    "size 2 → size 1 on Wed 3",
-    "size 1 → size 0 on Thu 4",
-  ]
-
-  tab.click("Open the shop")
-  expect tab.texts(css(".pegged .when")) == ["back today", "back today", "tomorrow", "on Thu 4"]
-  for _ in 0..2 {
-    tab.click("Close and wash up")
-    tab.click("Open the shop")
-  }
-
-  expect tab.texts(css(".pegged")) == ["size 1 → size 0 a pom-pom!"]
-}
-
-test "the deck lists every hat, and where it is" {
-  tab = open_tab("/")
-  tab.click("Card 4: size 7 lambswool bobble hat")
-  expect tab.texts(css("#deck .size-tag")) == [7, 6, 5, 5, 4, 3, 2, 1].map(it => "size {it}")
-  expect tab.texts(css("#deck .place"))
-    == ["Rented out", "Pile", "Hand", "Pile", "Hand", "Hand", "Hand", "Hand"]
-}
-
-test "a clean hat can be washed for a coin, or unraveled for nothing" {
-  set_time_limit(120s)
-  tab = first_evening()
-  tab.double_click("Wash the size 5 merino bobble hat")
-  tab.double_click("Unravel the size 5 lambswool top hat")
-  expect till(tab) == "31" and tab.is_visible("Your deck: 7 hats")
-  expect tab.texts(css(".pegged")).has("size 5 → size 4 on Wed 3")
-  tab.click("Undo last change")
-  tab.click("Undo")
-  expect till(tab) == "32" and tab.is_visible("Your deck: 8 hats") and tab.is_disabled("Undo")
 }
 
 test "a season ends with accounts that add up, and the next starts afresh" {
@@ -231,16 +189,6 @@ test "nothing that's pressed at random breaks the page" {
   morning_of(each(1, 12)).run_random_steps(60)
 }
 
-test "with an empty till, a hat can be unraveled but not washed" {
-  tab = first_evening()
-  tab.click("Buy the size 7 cashmere top hat for 16")
-  tab.click("Buy the size 5 cashmere bobble hat for 11")
-  tab.click("Buy the size 3 lambswool top hat for 5")
-  expect till(tab) == "0" and tab.count(css(".rosette")) == 0
-  expect tab.is_disabled("Wash the size 5 merino bobble hat")
-  expect not tab.is_disabled("Unravel the size 5 merino bobble hat")
-}
-
 test "opening the shop moves the focus to the date" {
   tab = first_evening()
   tab.click("Open the shop")
@@ -291,140 +239,6 @@ test "on every screen, the keyboard finds each tip and thread that the pointer d
       expect found.has(tab.texts(css(".caption"))[0])
     }
   }
-}
-
-test "a large deck that's shown on one page can be put back in pages" {
-  set_time_limit(120s)
-  tab = hoard_of(26)
-  tab.type("Rows per page", "50")
-  expect tab.count(css("#deck .picture")) == 26
-  tab.type("Rows per page", "25")
-  expect tab.count(css("#deck .picture")) == 25
-}
-
-test "whatever page size is chosen for a large deck, that many rows show and the pager stays" {
-  set_time_limit(180s)
-  hats = each(26, 50, 51)
-  tab = hoard_of(hats)
-  for page_size in [10, 25, 50, 100] {
-    tab.type("Rows per page", "{page_size}")
-    expect tab.count(css("#deck .picture")) == min(hats, page_size)
-    expect tab.value("Rows per page") == "{page_size}"
-  }
-}
-
-test "each Unravel button says what it gives, which goes in the basket" {
-  tab = first_evening()
-  button = "Unravel the size 5 merino bobble hat"
-  expect basket(tab) == "0 lambswool, 0 merino, 0 cashmere"
-  expect tab.texts(css(`[aria-label^="Unravel"]`)) == [6, 5, 5, 4].map(it => "Unravel +{it}")
-  expect tab.attribute(button, "aria-description") == "Gives 5 balls of merino"
-  tab.click(button)
-  expect basket(tab) == "0 lambswool, 5 merino, 0 cashmere"
-  expect tab.count(css(".basket .picture .ball")) == 5
-  expect tab.count(css(".basket .picture .wool-merino .ball")) == 5
-}
-
-test "the basket shows by day, and gains a ball on the morning of a pom-pom" {
-  tab = first_evening()
-  for key in ["o", "c", "o", "c"] { tab.press(key) }
-  expect basket(tab) == "0 lambswool, 0 merino, 0 cashmere"
-  tab.press("o")
-  expect tab.is_visible("Thursday") and basket(tab) == "0 lambswool, 0 merino, 1 cashmere"
-}
-
-fn order_slip(tab: BrowserTab) -> Text { tab.texts(css(".order .slip li")).join(", ") }
-
-test "the order form shows the chosen hat's card, yarn, price, ready day, route and profit" {
-  tab = first_evening()
-  choose_hat(tab, 7, "Merino")
-  expect tab.texts(css(".pattern :is(.size-tag, span.wool, .style)"))
-    == ["size 7", "Merino", "bobble hat"]
-  expect tab.texts(css(".terms > :is(p, button)"))
-    == ["Ready on Wed 3", "0 balls from the basket, 7 bought at 2 each", "Order for 15"]
-  expect order_slip(tab) == "Thu 4 size 7 giant +5, Mon 6 size 6 troll +5, Price −15, Loss −5"
-  choose_hat(tab, 7, "Merino", style: "top hat")
-  expect tab.is_visible("Order the size 7 merino top hat for 17")
-  choose_hat(tab, 3, "Lambswool", style: "top hat")
-  expect order_slip(tab)
-    == "Fri 5 size 3 wash −1, Mon 6 size 2 wash −1, Tue 7 size 1 mouse +3, Price −6, Loss −5"
-}
-
-test "one click selects the best order and draws its thread, without ordering it" {
-  tab = first_evening()
-  tab.click("Best order size 1 cashmere bobble hat for 4, profit +4")
-  expect tab.is_checked("Size 1") and tab.is_checked(role(:radio, "Cashmere")) and till(tab) == "32"
-  expect order_slip(tab) == "Wed 3 size 1 mouse +8, Price −4, Profit +4"
-  expect tab.attribute(css(".yarn"), "points") == "105,267 105,267 231,305"
-}
-
-test "an order takes its yarn and coins, outlasts a reload, and can be undone" {
-  set_time_limit(120s)
-  tab = first_evening()
-  button = "Order the size 7 merino bobble hat for 5"
-  tab.click("Unravel the size 5 merino bobble hat")
-  choose_hat(tab, 7, "Merino")
-  expect tab.texts(css(".in-basket")) == ["0", "5", "0"]
-  expect tab.is_visible("5 balls from the basket, 2 bought at 2 each")
-  expect order_slip(tab) == "Thu 4 size 7 giant +5, Mon 6 size 6 troll +5, Price −5, Profit +5"
-  tab.click(button)
-  if each(false, true) { tab.reload() }
-  expect till(tab) == "27" and basket(tab) == "0 lambswool, 0 merino, 0 cashmere"
-  expect tab.count(css(".order :is(button, input):enabled")) == 0
-  expect tab.texts(css(".pattern span.wool")) == ["Merino"]
-  expect tab.is_visible("There's no best order to suggest.")
-  expect tab.is_visible("It's on the needles. The knitter takes only one order each evening.")
-
-  tab.click("Undo")
-  choose_hat(tab, 7, "Merino")
-  expect till(tab) == "32" and basket(tab) == "0 lambswool, 5 merino, 0 cashmere"
-  expect not tab.is_disabled(button)
-  tab.click("Undo")
-  expect basket(tab) == "0 lambswool, 0 merino, 0 cashmere"
-  expect tab.is_visible("Unravel the size 5 merino bobble hat")
-}
-
-test "the deck lists a hat on the needles with its ready day, and nothing can be done to it" {
-  tab = first_evening()
-  choose_hat(tab, 5, "Cashmere")
-  tab.click("Order the size 5 cashmere bobble hat for 16")
-  expect tab.texts(css("#deck .wool-cashmere .stop")) == ["Fri 5 human"]
-  expect tab.texts(css(".offer .verdict"))[1] == "Loss −11" and tab.count(css(".rosette")) == 0
-  for key in ["o", "c", "o"] {
-    expect tab.texts(css("#deck .wool-cashmere .place"))
-      == ["On the needles, ready Wed 3", "In the wash"]
-    expect tab.count(css("#deck .wool-cashmere button, .hand .wool-cashmere")) == 0
-    tab.press(key)
-  }
-
-  expect tab.texts(css("#deck .wool-cashmere .place"))[0] is "Hand" | "Pile"
-}
-
-test "the order form warns of running out of soap, and says when the till is too low" {
-  tab = open_game(Diary { season: 29, moves: [:close] })
-  choose_hat(tab, 3, "Cashmere")
-  expect order_slip(tab) == "Thu 4 size 3 gnome +8, Tue 7 size 2 doll +8, Price −10, Profit +6"
-  expect not tab.is_disabled("Order the size 3 cashmere bobble hat for 10")
-  expect tab.texts(css(".order .notice")) == ["You'd run short of coins for soap."]
-  choose_hat(tab, 3, "Cashmere", style: "deerstalker")
-  expect tab.is_disabled("Order the size 3 cashmere deerstalker for 11")
-  expect tab.texts(css(".order .notice")) == ["You can't pay: the till has 10."]
-  tab.click("Best order size 4 lambswool bobble hat for 5, profit +4")
-  expect tab.count(css(".order .notice")) == 0
-}
-
-test "the order form says when it's too late in the season" {
-  set_time_limit(120s)
-  moves = List.filled_by(25, turn => if turn % 2 == 0 { Move.close } else { Move.open })
-  tab = open_game(Diary { moves })
-  expect tab.is_visible("Ready on Fri 15") and tab.is_visible("There's no best order to suggest.")
-  expect order_slip(tab) == "Fri 15 size 7 giant +6, Price −8, Loss −2"
-  if each(false, true) { tab.click("Order the size 7 lambswool bobble hat for 8") }
-  for key in ["o", "c"] { tab.press(key) }
-  tab.hover(css(".order"))
-  expect tab.texts(css(".order .notice"))
-    == ["It's too late to order. A hat takes 2 nights, so it would come after the last day."]
-  expect tab.count(css(".order button")) == 0 and tab.texts(css(".target")) == ["To beat 267"]
 }
 
 test "a hat can be chosen, ordered, followed and taken back by the keys alone" {
@@ -489,85 +303,6 @@ test "the rules say what an order costs" {
   expect tab.texts(css(".yarn-rules li"))[2]
     == "You pay 1 at once, plus each missing ball (lambswool 1, merino 2, cashmere 3), plus the "
       + "style (bobble hat 0, beret 2, top hat 2, wizard hat 3, deerstalker 1)."
-}
-
-test "a purchase that's taken back is for sale again, and the other changes outlast a reload" {
-  tab = three_changes()
-  tab.click("Take back: {bought_cashmere}")
-  if each(false, true) { tab.reload() }
-  expect till(tab) == "31" and tab.is_visible("Your deck: 7 hats")
-  expect tab.texts(css(".pegged")).has("size 6 → size 5 tomorrow")
-  expect basket(tab) == "0 lambswool, 5 merino, 0 cashmere"
-  expect not tab.is_disabled("Buy the size 5 cashmere bobble hat for 11")
-  expect tab.texts(css(".offer:nth-child(2):has(.rosette) .verdict")) == ["Profit +5"]
-  expect tonight(tab) == [washed_lambswool, unraveled_merino]
-}
-
-test "after a wash is taken back, Undo takes back the rest of the list from its end" {
-  tab = three_changes()
-  tab.click("Take back: {washed_lambswool}")
-  expect till(tab) == "21" and tab.is_visible("Wash the size 6 lambswool bobble hat")
-  tab.click("Undo")
-  expect tab.is_visible("Unravel the size 5 merino bobble hat")
-    and tonight(tab) == [bought_cashmere]
-  expect basket(tab) == "0 lambswool, 0 merino, 0 cashmere"
-  tab.click("Undo")
-  expect till(tab) == "32" and not tab.is_visible("Tonight") and tab.is_disabled("Undo")
-}
-
-test "an order that's taken back returns its coins and yarn, and another can be made" {
-  tab = first_evening()
-  tab.click("Unravel the size 5 merino bobble hat")
-  choose_hat(tab, 7, "Merino")
-  tab.click("Order the size 7 merino bobble hat for 5")
-  tab.click("Buy the size 3 lambswool top hat for 5")
-  expect tab.is_visible("On the needles, ready Wed 3")
-  tab.click("Take back: Ordered the size 7 merino bobble hat")
-  expect till(tab) == "27" and basket(tab) == "0 lambswool, 5 merino, 0 cashmere"
-  expect not tab.is_visible("On the needles, ready Wed 3")
-  expect tab.is_visible("Wash the size 3 lambswool top hat")
-  expect not tab.is_disabled("Order the size 7 merino bobble hat for 5")
-  expect tab.is_visible("Best order size 5 merino bobble hat for 1, profit +9")
-}
-
-test "Monday's changes aren't listed on Tuesday, and stay when Tuesday's is taken back" {
-  tab = first_evening()
-  tab.click("Buy the size 5 cashmere bobble hat for 11")
-  tab.click("Wash the size 4 lambswool bobble hat")
-  for key in ["o", "c"] {
-    tab.press(key)
-    expect not tab.is_visible("Tonight") and till(tab) == "20"
-  }
-
-  tab.click("Buy the size 2 lambswool beret for 4")
-  expect tab.is_visible("Tonight") and tonight(tab) == ["Bought the size 2 lambswool beret"]
-  tab.click("Take back: Bought the size 2 lambswool beret")
-  expect till(tab) == "20" and tab.is_visible("Wash the size 5 cashmere bobble hat")
-}
-
-test "a line that a later change needs says which to take back first" {
-  tab = first_evening()
-  for target in [
-    "Buy the size 5 cashmere bobble hat for 11",
-    "Wash the size 5 cashmere bobble hat",
-    "Buy the size 3 lambswool top hat for 5",
-    "Unravel the size 3 lambswool top hat",
-    "Order the size 7 lambswool bobble hat for 5",
-  ] {
-    tab.click(target)
-  }
-
-  expect tab.texts(css(".tonight li:has(:disabled) p")) == [
-    bought_cashmere,
-    "You've washed this hat. Take back the wash first.",
-    "Bought the size 3 lambswool top hat",
-    "You've unraveled this hat. Take back the unraveling first.",
-    "Unraveled the size 3 lambswool top hat",
-    "Your order needs this yarn. Take back the order first.",
-  ]
-
-  for line in [1, 0, 2, 1, 0] { tab.click("Take back: {tonight(tab)[line]}") }
-  expect till(tab) == "32" and tonight(tab).is_empty()
 }
 
 test "the rules say how to take back a change" {
@@ -677,23 +412,6 @@ test "Take back works from either of two tabs, which share one list" {
   for tab in [first, second] {
     expect till(tab) == "32" and tonight(tab) == [unraveled_merino]
   }
-}
-
-test "a long list works, with a line for every clean hat of a large deck" {
-  set_time_limit(180s)
-  tab = hoard_of(51)
-  var diary = stored_diary(tab)
-  shop = diary.game()
-  for id, card in shop.deck.cards {
-    if card.place is :pile { diary.play(:unravel(id)) }
-  }
-
-  store_save(tab, json.encode(diary))
-  lines = tonight(tab)
-  purchases = shop.bought.size
-  expect lines.size == purchases + shop.deck.hats_at(:pile).size
-  tab.click(css(".tonight li:nth-child({purchases + 1}) button"))
-  expect tonight(tab) == lines[..purchases] + lines[purchases + 1..]
 }
 
 // A tab that opens on what an older build saved: the three changes, and best takings of 15.
