@@ -1,8 +1,8 @@
 // The page as a whole. Each of its subjects has a file of tests in page_tests/.
 import test_tabs { BrowserTab, css, open_tab, wait }
 import ./page_tests/helpers {
-  basket, bought_cashmere, choose_hat, first_evening, hold_key, morning_of, open_game, open_phone,
-  store_save, stored_diary, three_changes, till, tonight, unraveled_merino, washed_lambswool,
+  bought_cashmere, choose_hat, first_evening, hold_key, morning_of, open_game, store_save,
+  stored_diary, three_changes, till, tonight, unraveled_merino, washed_lambswool,
 }
 import ./rules/diary { Diary }
 import ./rules/rival
@@ -16,12 +16,6 @@ test "closing reports the day, and opening starts the next" {
   expect tab.texts(css(".day-report")) == ["You served 4 of 4 today, and took 22."]
   tab.click("Open the shop")
   expect tab.is_visible("Tuesday") and tab.is_visible("Day 2 of 15 · season 1")
-}
-
-test "a double click doesn't also rent out the card that's drawn" {
-  tab = open_tab("/")
-  tab.double_click("Card 4: size 7 lambswool bobble hat")
-  expect till(tab) == "13"
 }
 
 test "a season ends with accounts that add up, and the next starts afresh" {
@@ -45,25 +39,6 @@ test "a season ends with accounts that add up, and the next starts afresh" {
 
   tab.click("Next season")
   expect tab.is_visible("Day 1 of 15 · season 2") and till(tab) == "10"
-}
-
-test "a day can be played by the keys, and one that's held counts once" {
-  tab = open_tab("/")
-  hold_key(tab, "4")
-  expect till(tab) == "13"
-  tab.press("r")
-  expect till(tab) == "11" and tab.count(css(".place", text: "Set aside")) == 2
-  for key in ["o", "u", "c", "c", "2", "r", "o", "o"] { tab.press(key) }
-  expect till(tab) == "11" and tab.is_visible("Tuesday")
-}
-
-test "the keys do nothing while the rules are open" {
-  tab = open_tab("/")
-  tab.click("Rules")
-  expect tab.is_visible("Merino takes 2 nights, and rents for 5.")
-  tab.press("4")
-  tab.click("Back to the shop")
-  expect till(tab) == "10"
 }
 
 test "a season is only given up for a valid number" {
@@ -173,26 +148,9 @@ test "a shop with no hats can carry on" {
   expect tab.is_visible("Nothing in your hand fits. The pile is empty.")
 }
 
-test "the busiest days and the results fit a phone" {
-  set_time_limit(180s)
-  tab = morning_of(14)
-  tab.resize(360, 740)
-  for key in ["1", "c", "o", "c"] {
-    tab.press(key)
-    wait(1s)
-    expect not tab.overflows_horizontally(css("html"))
-  }
-}
-
 test "nothing that's pressed at random breaks the page" {
   set_time_limit(180s)
   morning_of(each(1, 12)).run_random_steps(60)
-}
-
-test "opening the shop moves the focus to the date" {
-  tab = first_evening()
-  tab.click("Open the shop")
-  expect tab.is_focused(css("#date"))
 }
 
 test "a season can be replayed from its results" {
@@ -200,89 +158,6 @@ test "a season can be replayed from its results" {
   tab.click("End the season")
   tab.click("Replay this season")
   expect tab.is_visible("Day 1 of 15 · season 1") and till(tab) == "10"
-}
-
-// The captions and tips that appear while Tab goes all the way round the page.
-fn found_by_tabbing(tab: BrowserTab) -> Set<Text> {
-  var found = Set<Text>()
-  tab.focus("New season")
-  for _ in 1..tab.count(css(`a, button:enabled, input:checked:enabled, [tabindex="0"]`)) {
-    tab.press("tab")
-    for text in tab.texts(css(`.caption, [role="tooltip"]`)) { found.add(text) }
-  }
-
-  found
-}
-
-test "the keyboard can follow a hat that's in the wash, and read its name and its trick" {
-  set_time_limit(120s)
-  found = found_by_tabbing(first_evening())
-  expect found.has("The advice finds 1 visitor for the size 2 merino bobble hat.")
-  expect found.has("Lambswool beret")
-  expect found.has("+1 for each hat rented before it today.")
-}
-
-test "on every screen, the keyboard finds each tip and thread that the pointer does" {
-  set_time_limit(180s)
-  (day, is_closed) = each((3, false), (3, true), (15, true))
-  tab = morning_of(day)
-  if is_closed { tab.press("c") }
-
-  // A browser only shows a title to the pointer.
-  expect tab.count(css("[title]")) == 0
-  expect tab.count(css(`[data-tip]:not(button, [tabindex="0"])`)) == 0
-
-  found = found_by_tabbing(tab)
-  for list in [".hand", ".offers", ".pattern", ".washing-line", "#deck tbody"] {
-    for position in 1..=tab.count(css("{list} .picture")) {
-      tab.hover(css("{list} > :nth-child({position}) .picture"))
-      expect found.has(tab.texts(css(".caption"))[0])
-    }
-  }
-}
-
-test "a hat can be chosen, ordered, followed and taken back by the keys alone" {
-  set_time_limit(180s)
-  tab = first_evening()
-  tab.focus("Buy the size 3 lambswool top hat for 5")
-  for key in ["tab", "enter", "tab", "right", "tab", "left", "tab", "right", "tab", "tab"] {
-    tab.press(key)
-  }
-
-  expect tab.is_focused("Order the size 2 merino beret for 7")
-  tab.press("enter")
-  expect till(tab) == "25" and tab.is_focused(css(".terms"))
-
-  // The new hat's row comes after that of the other doll's hat.
-  tab.focus(css("#deck tbody > :nth-child(7) [data-tip]"))
-  tab.press("tab")
-  expect tab.is_visible(
-    "The advice finds 1 visitor for the size 2 merino beret. It's ready on Wed 3."
-  )
-  tab.press("u")
-  expect till(tab) == "32"
-  tab.press_in("Size 2", "o")
-  expect tab.is_visible("Tuesday") and tab.count(css(".order")) == 0
-}
-
-test "on a phone, a hat can be ordered by touch, and nothing is cut off" {
-  set_time_limit(180s)
-  tab = open_phone()
-  for target in [
-    "Close and wash up",
-    "Unravel the size 5 merino bobble hat",
-    "Size 3",
-    "Order the size 3 lambswool bobble hat for 4",
-  ] {
-    tab.tap(target)
-    wait(1s)  // Two quick taps in one place would count as a double tap.
-    for part in ["html", ".order", ".basket", "#deck div:has(> table)"] {
-      expect not tab.overflows_horizontally(css(part))
-    }
-  }
-
-  expect till(tab) == "6" and tab.is_visible("On the needles, ready Wed 3")
-  expect basket(tab) == "0 lambswool, 5 merino, 0 cashmere"
 }
 
 test "an order that's made in one tab closes the form in another" {
@@ -309,99 +184,6 @@ test "the rules say how to take back a change" {
   tab = open_tab("/")
   tab.click("Rules")
   expect tab.has_text(css("dialog"), "you can take back any one for free, unless a later one needs")
-}
-
-test "Take back counts once for a double click, or for a key that's held down" {
-  set_time_limit(180s)
-  tab = first_evening()
-  for size in [4, 6] { tab.click("Unravel the size {size} lambswool bobble hat") }
-  expect basket(tab) == "10 lambswool, 0 merino, 0 cashmere"
-  button = "Take back: Unraveled the size 4 lambswool bobble hat"
-  if each(true, false) {
-    tab.double_click(button)
-  } else {
-    tab.focus(button)
-    hold_key(tab, "enter")
-  }
-
-  expect tab.is_visible("Unravel the size 4 lambswool bobble hat")
-  expect not tab.is_visible("Unravel the size 6 lambswool bobble hat")
-  expect basket(tab) == "6 lambswool, 0 merino, 0 cashmere"
-  expect tonight(tab) == ["Unraveled the size 6 lambswool bobble hat"]
-}
-
-test "Take back counts once for a double click, even if another line moves under the pointer" {
-  set_time_limit(180s)
-  tab = first_evening()
-  for hat in ["4 lambswool", "5 merino", "6 lambswool"] {
-    tab.click("Wash the size {hat} bobble hat")
-  }
-
-  tab.double_click("Take back: Washed the size 5 merino bobble hat")
-  expect tonight(tab) == ["Washed the size 4 lambswool bobble hat", washed_lambswool]
-}
-
-test "Undo counts once for a double click or tap, and again for a click that comes later" {
-  set_time_limit(180s)
-  button = each("Undo", "Undo last change")
-  is_phone = each(false, true)
-  three_changes().close()
-  tab = if is_phone { open_phone() } else { open_tab("/") }
-  tab.focus(button)  // This scrolls it to the middle of the window.
-  if is_phone {
-    for _ in 0..2 { tab.tap(button) }
-  } else {
-    tab.double_click(button)
-  }
-
-  expect till(tab) == "20" and tab.is_visible("Your deck: 9 hats")
-  expect basket(tab) == "0 lambswool, 0 merino, 0 cashmere"
-  expect tonight(tab) == [bought_cashmere, washed_lambswool]
-
-  wait(1s)
-  if is_phone { tab.tap(button) } else { tab.click(button) }
-  expect till(tab) == "21" and tonight(tab) == [bought_cashmere]
-}
-
-test "each quick press of U, or of Enter on Undo, takes back one change" {
-  tab = three_changes()
-  tab.focus("Undo")
-  key = each("u", "enter")
-  for _ in 0..2 { tab.press(key) }
-  expect till(tab) == "21" and tonight(tab) == [bought_cashmere]
-}
-
-fn order_and_wash(tab: BrowserTab) {
-  choose_hat(tab, 5, "Cashmere")
-  tab.click("Order the size 5 cashmere bobble hat for 16")
-  tab.click("Wash the size 4 lambswool bobble hat")
-  expect tab.texts(css(".offer .verdict"))[1] == "Loss −11"
-}
-
-test "Take back works by the keys alone, and the focus stays nearby" {
-  set_time_limit(180s)
-  tab = first_evening()
-  order_and_wash(tab)
-  tab.focus(css("#deck tbody > :last-child [data-tip]"))
-  for key in ["tab", "enter"] { tab.press(key) }
-  expect till(tab) == "31" and tab.is_focused(css(".tonight"))
-  expect tab.texts(css(".offer:nth-child(2):has(.rosette) .verdict")) == ["Profit +5"]
-  for key in ["tab", "space"] { tab.press(key) }
-  expect till(tab) == "32" and tab.is_focused(css("#deck"))
-}
-
-test "on a phone, Take back works by touch, and nothing is cut off" {
-  set_time_limit(180s)
-  first_evening().close()
-  tab = open_phone()
-  order_and_wash(tab)
-  for part in ["html", ".tonight", ".tonight li:first-child", ".tonight li:first-child button"] {
-    expect not tab.overflows_horizontally(css(part))
-  }
-
-  tab.tap("Take back: Ordered the size 5 cashmere bobble hat")
-  expect till(tab) == "31" and tonight(tab) == ["Washed the size 4 lambswool bobble hat"]
-  expect tab.texts(css(".offer:nth-child(2):has(.rosette) .verdict")) == ["Profit +5"]
 }
 
 test "Take back works from either of two tabs, which share one list" {

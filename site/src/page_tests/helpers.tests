@@ -102,6 +102,14 @@ pub fn choose_hat(tab: BrowserTab, size: Int, wool: Str, style: Str = "bobble ha
   tab.click(role(:radio, style))
 }
 
+// On the first evening, orders a hat that spoils the best buy, and then makes one more change.
+pub fn order_and_wash(tab: BrowserTab) {
+  choose_hat(tab, 5, "Cashmere")
+  tab.click("Order the size 5 cashmere bobble hat for 16")
+  tab.click("Wash the size 4 lambswool bobble hat")
+  expect tab.texts(css(".offer .verdict"))[1] == "Loss −11"
+}
+
 // What the page shows
 
 pub fn till(tab: BrowserTab) -> Text { tab.texts(css(".till .coins")).join("") }
