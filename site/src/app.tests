@@ -1,12 +1,17 @@
 // The page as a whole. Each of its subjects has a file of tests in page_tests/.
 import test_tabs { css, open_tab }
-import ./page_tests/helpers { first_evening, morning_of, till }
+import ./page_tests/helpers { morning_of, till }
 import ./rules/season { Season }
 
 with test_tabs
 
 test "closing reports the day, and opening starts the next" {
-  tab = first_evening()
+  tab = open_tab("/")
+  tab.click("Card 4: size 7 lambswool bobble hat")
+  tab.click("Card 2: size 2 merino bobble hat")
+  tab.click("Card 3: size 1 cashmere bobble hat")
+  tab.click("Card 4: size 3 lambswool beret")
+  tab.click("Close and wash up")
   expect tab.is_visible("Monday evening") and till(tab) == "32"
   expect tab.texts(css(".day-report")) == ["You served 4 of 4 today, and took 22."]
   tab.click("Open the shop")

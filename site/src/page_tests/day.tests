@@ -41,6 +41,18 @@ test "a hat of the wrong size is tried on and handed back" {
   expect tab.is_visible("Card 5: size 4 lambswool bobble hat")
 }
 
+test "a rental ends a complaint at once, and the welcome comes back" {
+  tab = open_tab("/")
+  announcement = css(".announcement p")
+  welcome = "Exact sizes only. And mind: worn hats shrink in the wash!"
+  expect tab.texts(announcement) == [welcome]
+  tab.press("1")
+  expect tab.texts(announcement) == ["“Is this an egg cozy? I take a size 7.”"]
+    and till(tab) == "10"
+  tab.press("4")
+  expect tab.texts(announcement) == [welcome] and till(tab) == "13"
+}
+
 test "the hint gives the odds of a rummage, and a tip explains a fee" {
   tab = open_tab("/")
   expect tab.is_visible("Pick a hat to rent it out. The pile has 3 hats, and 1 would fit.")
@@ -60,6 +72,15 @@ test "the Rummage button swaps the two hats that fit nobody, and keeps the rest"
   tab.click("Rummage 2")
   expect till(tab) == "8" and tab.count(css(".place", text: "Set aside")) == 2
   expect tab.texts(css(".hand .size-tag"))[1..4] == ["size 2", "size 1", "size 7"]
+}
+
+test "a party is announced, and a card for its guests shows the double fee" {
+  tab = first_evening()
+  for key in ["o", "c", "o", "c", "o", "c", "o"] { tab.press(key) }
+  expect tab.is_visible("Friday") and tab.is_visible("Day 5 of 15 · season 1")
+  expect tab.is_visible("It's the Village Fair: humans pay double!")
+  expect tab.is_visible("Card 2: size 5 merino bobble hat")
+  expect tab.texts(css(".hand .offer"))[1] == "Rent for 10"
 }
 
 test "at a party the fee is doubled, and only a hat that the plan keeps back is flagged" {

@@ -1,5 +1,5 @@
 // The deck's table, the washing line and the basket.
-import test_tabs { css, open_tab }
+import test_tabs { css, open_tab, role }
 import ./helpers { basket, choose_hat, first_evening, hoard_of, till }
 
 with test_tabs
@@ -38,6 +38,18 @@ test "a clean hat can be washed for a coin, or unraveled for nothing" {
   tab.click("Undo last change")
   tab.click("Undo")
   expect till(tab) == "32" and tab.is_visible("Your deck: 8 hats") and tab.is_disabled("Undo")
+}
+
+test "a deck that's sorted by name keeps its rows in place when a hat is washed" {
+  tab = first_evening()
+  (names, sizes) = (css("#deck .picture + span"), css("#deck .size-tag"))
+  tab.click(role(:button, "Hat"))
+  sorted = (tab.texts(names), tab.texts(sizes))
+  expect tab.texts(names)[..2] == ["Cashmere bobble hat", "Lambswool beret"]
+  expect tab.texts(names)[6..] == ["Merino bobble hat", "Merino bobble hat"]
+  tab.click("Wash the size 5 merino bobble hat")
+  expect till(tab) == "31" and tab.texts(css(".pegged")).has("size 5 → size 4 on Wed 3")
+  expect (tab.texts(names), tab.texts(sizes)) == sorted
 }
 
 test "with an empty till, a hat can be unraveled but not washed" {

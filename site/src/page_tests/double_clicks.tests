@@ -1,8 +1,8 @@
 // Double clicks and double taps.
-import test_tabs { open_tab, wait }
+import test_tabs { css, open_tab, wait }
 import ./helpers {
-  basket, bought_cashmere, first_evening, hold_key, open_phone, three_changes, till, tonight,
-  washed_lambswool,
+  basket, bought_cashmere, first_evening, hold_key, idle_through_season, open_phone, three_changes,
+  till, tonight, washed_lambswool,
 }
 
 with test_tabs
@@ -11,6 +11,43 @@ test "a double click doesn't also rent out the card that's drawn" {
   tab = open_tab("/")
   tab.double_click("Card 4: size 7 lambswool bobble hat")
   expect till(tab) == "13"
+}
+
+test "a double click on Rummage pays for one, but two quick clicks or taps pay for two" {
+  set_time_limit(120s)
+  (way, left) = each(("double click", "8"), ("clicks", "6"), ("taps", "6"))
+  tab = if way == "taps" { open_phone() } else { open_tab("/") }
+  tab.focus("Rummage 2")  // This scrolls it to the middle of the window.
+  match way {
+    "double click" => tab.double_click("Rummage 2")
+    "clicks" => for _ in 0..2 { tab.click("Rummage 2") }
+    else => for _ in 0..2 { tab.tap("Rummage 2") }
+  }
+
+  expect till(tab) == left
+}
+
+test "a double click buys, opens the shop or closes it just once" {
+  set_time_limit(120s)
+  tab = first_evening()
+  tab.double_click("Buy the size 5 cashmere bobble hat for 11")
+  expect till(tab) == "21" and tonight(tab) == [bought_cashmere]
+  wait(1s)
+  tab.double_click("Open the shop")
+  expect tab.is_visible("Tuesday") and till(tab) == "21"
+  wait(1s)
+  tab.double_click("Close and wash up")
+  expect tab.is_visible("Tuesday evening") and till(tab) == "21" and not tab.is_visible("Tonight")
+}
+
+test "a double click on Next season starts just one, and after the last comes the first" {
+  set_time_limit(120s)
+  tab = open_tab("/")
+  idle_through_season(tab, 9999)
+  expect tab.texts(css(".takings")) == ["10"]
+  expect tab.is_visible("Aunt Purl made 293 from the same season. She wins by 283.")
+  tab.double_click("Next season")
+  expect tab.is_visible("Day 1 of 15 · season 1") and till(tab) == "10"
 }
 
 test "Take back counts once for a double click, or for a key that's held down" {

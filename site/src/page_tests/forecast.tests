@@ -1,6 +1,6 @@
 // The forecast, and the thread that follows a hat across it.
-import test_tabs { css, open_tab }
-import ./helpers { bought_cashmere, choose_hat, first_evening, morning_of }
+import test_tabs { BrowserTab, css, open_tab }
+import ./helpers { bought_cashmere, choose_hat, first_evening, morning_of, till }
 
 with test_tabs
 
@@ -19,6 +19,29 @@ test "the last day's forecast stops at the end of the season" {
   tab = morning_of(15)
   expect tab.texts(css(".column:not(.past) .date")) == ["Fri 15"]
   expect tab.count(css(".ticket")) == 7
+}
+
+// The title of the deck's column of plans, and its cells for the mouse's hat and the human's
+// merino.
+fn plans(tab: BrowserTab) -> List<Text> {
+  titles = tab.texts(css("#deck th")).filter(title => title is "Plan" | "Last night's plan")
+  titles
+    + tab.texts(css("#deck .wool-cashmere .plan"))
+    + tab.texts(css("#deck tbody > :nth-child(3) .wool-merino .stop"))
+}
+
+test "the legend and the deck's plan are worded for the time of day" {
+  morning = open_tab("/")
+  expect morning.texts(css(".legend li")) == ["visitor", "served", "pays double"]
+  expect plans(morning) == ["Last night's plan", "None yet"]
+  expect morning.texts(css("#deck .plan")) == List.filled(8, "None yet")
+  morning.close()
+
+  tab = first_evening()
+  expect tab.texts(css(".legend li")) == ["no hat", "hat planned", "pays double"]
+  expect plans(tab) == ["Plan", "Not needed", "Fri 5 human", "Wed 8 fox"]
+  tab.click("Open the shop")
+  expect plans(tab) == ["Last night's plan", "Not needed", "Fri 5 human", "Wed 8 fox"]
 }
 
 test "pointing at a card draws its wash on the forecast" {
@@ -61,8 +84,7 @@ test "Take back leaves the thread on the hat that was last pointed at, if it's s
   set_time_limit(120s)
 
   // This uses no mouse, which would point at other hats as the page scrolled under it.
-  tab = open_tab("/")
-  for key in ["4", "2", "3", "4", "c"] { tab.press(key) }
+  tab = first_evening()
   tab.press_in("Buy the size 5 cashmere bobble hat for 11", "enter")
   tab.press_in("Buy the size 3 lambswool top hat for 5", "enter")
   tab.press_in("Buy the size 4 merino bobble hat for 6", "enter")
@@ -71,4 +93,17 @@ test "Take back leaves the thread on the hat that was last pointed at, if it's s
   expect tab.is_visible("The advice finds 2 visitors for the size 3 lambswool top hat.")
   tab.press_in("Take back: Bought the size 3 lambswool top hat", "enter")
   expect tab.is_visible("The advice finds 1 visitor for the size 5 cashmere bobble hat.")
+}
+
+test "taking back an order leaves the thread on a hat that was bought after it" {
+  set_time_limit(120s)
+  tab = first_evening()
+  caption = "The advice finds 2 visitors for the size 3 lambswool top hat."
+  tab.press_in("Order the size 7 lambswool bobble hat for 8", "enter")
+  tab.press_in("Buy the size 3 lambswool top hat for 5", "enter")
+  tab.press_in("Buy the size 4 merino bobble hat for 6", "enter")
+  tab.focus("Wash the size 3 lambswool top hat")
+  expect tab.is_visible(caption)
+  tab.press_in("Take back: Ordered the size 7 lambswool bobble hat", "enter")
+  expect till(tab) == "21" and tab.is_visible("Your deck: 10 hats") and tab.is_visible(caption)
 }

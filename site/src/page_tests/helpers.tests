@@ -19,11 +19,7 @@ pub const unraveled_merino = "Unraveled the size 5 merino bobble hat"
 // Serves all four for 3 + 5 + 8, and then 3 + 3 for the beret, which leaves 32 in the till.
 pub fn first_evening() -> BrowserTab {
   tab = open_tab("/")
-  tab.click("Card 4: size 7 lambswool bobble hat")
-  tab.click("Card 2: size 2 merino bobble hat")
-  tab.click("Card 3: size 1 cashmere bobble hat")
-  tab.click("Card 4: size 3 lambswool beret")
-  tab.click("Close and wash up")
+  for key in ["4", "2", "3", "4", "c"] { tab.press(key) }
   tab
 }
 
@@ -93,6 +89,14 @@ pub fn hold_key(tab: BrowserTab, key: Str) {
   tab.key_down(key)
   tab.key_repeat(key)
   tab.key_up(key)
+}
+
+// Starts a season, and closes all fifteen days without renting or buying.
+pub fn idle_through_season(tab: BrowserTab, number: Int) {
+  tab.click("New season")
+  tab.type("Season number", "{number}")
+  tab.click("Start")
+  for key in ("co".repeat(14) + "c").chars { tab.press("{key}") }
 }
 
 // Fills in the order form.

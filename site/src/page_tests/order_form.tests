@@ -23,6 +23,19 @@ test "the order form shows the chosen hat's card, yarn, price, ready day, route 
     == "Fri 5 size 3 wash −1, Mon 6 size 2 wash −1, Tue 7 size 1 mouse +3, Price −6, Loss −5"
 }
 
+test "the order form keeps its choice from one evening to the next, until a reload" {
+  tab = first_evening()
+  button = "Order the size 3 merino beret for 9"
+  choose_hat(tab, 3, "Merino", style: "beret")
+  expect tab.texts(button) == ["Order for 9"]
+  tab.click("Open the shop")
+  tab.click("Close and wash up")
+  expect tab.is_visible("Tuesday evening") and tab.is_visible("Ready on Thu 4")
+  expect tab.is_checked("Size 3") and tab.texts(button) == ["Order for 9"]
+  tab.reload()
+  expect tab.texts("Order the size 7 lambswool bobble hat for 8") == ["Order for 8"]
+}
+
 test "one click selects the best order and draws its thread, without ordering it" {
   tab = first_evening()
   tab.click("Best order size 1 cashmere bobble hat for 4, profit +4")

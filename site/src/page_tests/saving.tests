@@ -2,8 +2,8 @@
 // see test/killed_browser.py.
 import test_tabs { BrowserTab, css, open_blank_tab, open_tab }
 import ./helpers {
-  bought_cashmere, choose_hat, first_evening, store_save, three_changes, till, tonight,
-  unraveled_merino, washed_lambswool,
+  bought_cashmere, choose_hat, first_evening, idle_through_season, store_save, three_changes, till,
+  tonight, unraveled_merino, washed_lambswool,
 }
 
 with test_tabs
@@ -74,10 +74,7 @@ test "a game that an older build saved goes on in two tabs, and keeps its best t
 
   // Season 2 is idled away, so it ends with the 10 that it began with.
   other.close()
-  tab.click("New season")
-  tab.type("Season number", "2")
-  tab.click("Start")
-  for key in ("co".repeat(14) + "c").chars { tab.press("{key}") }
+  idle_through_season(tab, 2)
   expect tab.texts(css(".accounts dd")) == ["10", "0", "0", "10", "15"]
 }
 
