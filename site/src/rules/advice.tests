@@ -1,16 +1,11 @@
 import ./game { Move }
 import ./hats { Style, Wool }
 import ./rival
-import ./samples { game_with, monday_evening, rent_out }
-import ./season { Season, SeasonNumber }
-
-const giant_hat = Hat { size: 7, wool: :merino }
-
-fn first_evening(stock: [Hat], days: [Day]) -> Game {
-  var game = game_with(stock, days)
-  game.play(:close)
-  game
+import ./samples {
+  evening_with, first_evening, fox_hat, game_with, giant_hat, gnome_hat, mouse_hat, pass_days,
+  rent_out,
 }
+import ./season { Season, SeasonNumber }
 
 test "an offer is judged by the visitors that the shop's own hats will miss" {
   days: List<Day> = [
@@ -20,14 +15,14 @@ test "an offer is judged by the visitors that the shop's own hats will miss" {
     Day { visitors: [:troll] },
   ]
 
-  expect outlook_for(first_evening([], days)).offers[0].profit() == 5 + 5 - 9
-  expect outlook_for(first_evening([giant_hat], days)).offers[0].route
+  expect outlook_for(evening_with([], days)).offers[0].profit() == 5 + 5 - 9
+  expect outlook_for(evening_with([giant_hat], days)).offers[0].route
     == [Stop { day: 2, size: 7, gain: 5 }]
 }
 
 test "a hat in the wash is counted at the size, and from the day, that it comes back" {
   both = Day { visitors: [:giant, :troll] }
-  var game = first_evening([giant_hat], [both, both, both])
+  var game = evening_with([giant_hat], [both, both, both])
   game.play(:wash(0))
   outlook = outlook_for(game)
   expect outlook.routes == [[Stop { day: 2, size: 6, gain: 5 }]]
@@ -37,14 +32,15 @@ test "a hat in the wash is counted at the size, and from the day, that it comes 
 
 test "a hat that went in the wash last night has only the rest of its time to serve" {
   troll = Day { visitors: [:troll] }
-  var game = first_evening([giant_hat], [troll, troll, troll])
-  for move in [Move.wash(0), :open, :close] { game.play(move) }
+  var game = evening_with([giant_hat], [troll, troll, troll])
+  game.play(:wash(0))
+  pass_days(edit game, 1)
   expect outlook_for(game).routes == [[Stop { day: 2, size: 6, gain: 5 }]]
 }
 
 test "an unraveled hat leaves its visitors to the offers" {
   giant = Day { visitors: [:giant], offers: [giant_hat] }
-  var game = first_evening([giant_hat], [giant, giant])
+  var game = evening_with([giant_hat], [giant, giant])
   expect outlook_for(game).offers[0].route.is_empty()
   game.play(:unravel(0))
   expect outlook_for(game).routes[0].is_empty()
@@ -53,17 +49,14 @@ test "an unraveled hat leaves its visitors to the offers" {
 
 test "a hat on the needles is counted at its full size, from the day that it's ready" {
   giant = Day { visitors: [:giant] }
-  var game = first_evening([], [giant, giant, giant, giant])
+  var game = evening_with([], [giant, giant, giant, giant])
   game.play(:order(Hat { size: 7, wool: :lambswool }))
-  if each(false, true) {
-    for move in [Move.open, :close] { game.play(move) }
-  }
-
+  pass_days(edit game, each(0, 1))
   expect outlook_for(game).routes == [[Stop { day: 2, size: 7, gain: 3 }]]
 }
 
 test "no offer counts on the visitors of a hat that's been ordered" {
-  var game = monday_evening()
+  var game = first_evening()
   expect outlook_for(game).best_buy(game) == 1 and outlook_for(game).offers[1].profit() == 5
   game.play(:order(Hat { size: 5, wool: :cashmere }))
   outlook = outlook_for(game)
@@ -74,21 +67,21 @@ test "no offer counts on the visitors of a hat that's been ordered" {
 
 test "an order takes its turn with the night's purchases, and next evening goes by its wool" {
   plain_hat = Hat { size: 1, wool: :lambswool }
-  order = Move.order(Hat { size: 1, wool: :cashmere })
+  order = Move.order(mouse_hat)
   (moves, next_gains) = each(([Move.buy(0), order], [3, 0, 8]), ([order, Move.buy(0)], [3, 8, 0]))
   var days = List.filled(3, Day { visitors: [], offers: [plain_hat] })
   days.push(Day { visitors: [:mouse, :mouse] })
-  var game = first_evening([plain_hat], days)
+  var game = evening_with([plain_hat], days)
   for move in moves { game.play(move) }
   expect outlook_for(game).routes.map(stops => stops.size) == [1, 1, 0]
-  for move in [Move.open, :close] { game.play(move) }
+  pass_days(edit game, 1)
   expect outlook_for(game).routes.map(stops => worth(stops)) == next_gains
 }
 
 test "each visitor gets one hat, and the rest are left over" {
   (hats, planned, left) = each((1, 1, 2), (3, 3, 0), (5, 3, 0))
   giants = Day { visitors: [:giant, :giant, :giant] }
-  outlook = outlook_for(first_evening(List.filled(hats, giant_hat), [giants, giants]))
+  outlook = outlook_for(evening_with(List.filled(hats, giant_hat), [giants, giants]))
   expect outlook.routes.sum(route => route.size) == planned
   expect outlook.unmet[1].visitors.size == left
 }
@@ -125,11 +118,10 @@ test "on every evening of a season, buying or washing as advised upsets no route
 }
 
 test "a dearer wool has first choice of the visitors, and then a smaller hat" {
-  fox_hat = Hat { size: 4, wool: :merino }
   runner_up = each(Hat { size: 4, wool: :lambswool }, Hat { size: 5, wool: :merino })
   days: List<Day> = [Day { visitors: [] }, Day { visitors: [] }, Day { visitors: [:fox] }]
-  expect outlook_for(first_evening([runner_up], days)).unmet[2].visitors.is_empty()
-  expect outlook_for(first_evening([runner_up, fox_hat], days)).routes
+  expect outlook_for(evening_with([runner_up], days)).unmet[2].visitors.is_empty()
+  expect outlook_for(evening_with([runner_up, fox_hat], days)).routes
     == [[], [Stop { day: 2, size: 4, gain: 5 }]]
 }
 
@@ -146,7 +138,7 @@ test "the best buy is the most profitable offer that the shop can still buy" {
   var days = List.filled(5, Day { visitors: [], offers })
   days[1] = Day { visitors: [:giant, :fox, :doll, :mouse], party: :giant }
   days[4] = Day { visitors: [:troll] }
-  var game = first_evening([], days)
+  var game = evening_with([], days)
   outlook = outlook_for(game)
   expect outlook.offers.map(advice => advice.profit()) == [1, 4, 1, 10, 0]
 
@@ -161,7 +153,7 @@ test "the best buy is the most profitable offer that the shop can still buy" {
 
 test "an offer that only breaks even isn't a best buy" {
   fox = Day { visitors: [:fox], offers: [Hat { size: 4, wool: :lambswool }] }
-  game = first_evening([], [fox, fox])
+  game = evening_with([], [fox, fox])
   expect outlook_for(game).offers[0].profit() == 0
   expect outlook_for(game).best_buy(game) is none
 }
@@ -187,7 +179,7 @@ test "the best buy leaves soap for the shop's own hats, unless a fee comes in fi
   var days = List.filled(4, Day { visitors: [], offers })
   days[party_day] = Day { visitors: [:fox, :doll], party: :fox }
   days.push(Day { visitors: [:troll] })
-  game = first_evening([giant_hat], days)
+  game = evening_with([giant_hat], days)
   outlook = outlook_for(game)
   expect outlook.offers.map(advice => advice.profit()) == [6, 2]
   expect outlook.best_buy(game) == best
@@ -201,7 +193,7 @@ fn order_slip(hat: Hat, game: Game) -> (Int, Text, Int) {
 }
 
 test "an order's route starts on its ready day, so it misses a visitor whom an offer serves" {
-  game = monday_evening()
+  game = first_evening()
   offer = outlook_for(game).offers[3]
   expect offer.hat == Hat { size: 3, wool: :lambswool, style: :topper }
   expect offer.route[0] == Stop { day: 1, size: 3, gain: 3 }
@@ -209,7 +201,7 @@ test "an order's route starts on its ready day, so it misses a visitor whom an o
 }
 
 test "the advice on an order counts the style's markup, and the basket's yarn as free" {
-  var game = monday_evening()
+  var game = first_evening()
   expect order_slip(giant_hat, game) == (15, "Thu 4 giant 5, Mon 6 troll 5", -5)
   expect order_slip(Hat { ..giant_hat, style: :topper }, game).0 == 17
   game.play(:unravel(2))
@@ -217,8 +209,7 @@ test "the advice on an order counts the style's markup, and the basket's yarn as
 }
 
 test "the best order is the most profitable bobble hat, until a hat has been ordered" {
-  var game = monday_evening()
-  mouse_hat = Hat { size: 1, wool: :cashmere }
+  var game = first_evening()
   expect outlook_for(game).best_order(game) == mouse_hat
   expect order_slip(mouse_hat, game) == (4, "Wed 3 mouse 8", 4)
   game.play(:order(giant_hat))
@@ -229,11 +220,11 @@ test "the best order passes over a better hat that would leave nothing for soap"
   var game = Game(Season(29))
   game.play(:close)
   outlook = outlook_for(game)
-  (gnome_hat, fox_hat) = (Hat { size: 3, wool: :cashmere }, Hat { size: 4, wool: :lambswool })
+  cheaper_hat = Hat { size: 4, wool: :lambswool }
   expect order_slip(gnome_hat, game) == (10, "Thu 4 gnome 8, Tue 7 doll 8", 6)
   expect game.allows(:order(gnome_hat)) and outlook.to_wash(game.day) == [0]
   expect not outlook.can_afford(outlook.advise_order(gnome_hat, game), game.till)
-  expect outlook.best_order(game) == fox_hat and order_slip(fox_hat, game) is (5, _, 4)
+  expect outlook.best_order(game) == cheaper_hat and order_slip(cheaper_hat, game) is (5, _, 4)
 }
 
 test "of two orders that tie, the best is the smaller, and then the cheaper wool" {
@@ -250,7 +241,7 @@ test "of two orders that tie, the best is the smaller, and then the cheaper wool
     ),
   )
 
-  game = first_evening([], [day, day, day])
+  game = evening_with([], [day, day, day])
   expect order_slip(best, game).2 == 1 and order_slip(runner_up, game).2 == 1
   expect outlook_for(game).best_order(game) == best
 }
@@ -258,7 +249,7 @@ test "of two orders that tie, the best is the smaller, and then the cheaper wool
 test "an order that only breaks even isn't the best order" {
   // A human's lambswool hat costs 6, and earns that at a party. No other hat does better.
   fair = Day { visitors: [:human], party: :human }
-  game = first_evening([], [fair, fair, fair])
+  game = evening_with([], [fair, fair, fair])
   expect order_slip(Hat { size: 5, wool: :lambswool }, game) == (6, "Wed 3 human 6", 0)
   expect outlook_for(game).best_order(game) is none
 }
@@ -266,10 +257,7 @@ test "an order that only breaks even isn't the best order" {
 test "the last order of a season can only serve the last day" {
   var game = Game(Season(1))
   game.play(:close)
-  while game.day < 12 {
-    for move in [Move.open, :close] { game.play(move) }
-  }
-
+  pass_days(edit game, 12)
   hat = Hat { size: 7, wool: :lambswool }
   expect game.allows(:order(hat)) and order_slip(hat, game) == (8, "Fri 15 giant 6", -2)
   expect outlook_for(game).best_order(game) is none
@@ -279,14 +267,13 @@ test "the advice knows no more than the forecast shows" {
   (arrival, stops) = each((7, 1), (8, 0))
   var days = List.filled(arrival, Day { visitors: [], offers: [giant_hat] })
   days.push(Day { visitors: [:giant] })
-  expect outlook_for(first_evening([], days)).offers[0].route.size == stops
+  expect outlook_for(evening_with([], days)).offers[0].route.size == stops
 }
 
 test "following the advice in a real game makes the promised profit, plus any tricks" (
   number: SeasonNumber,
 ) {
   // The mice on the first day pay for any offer.
-  mouse_hat = Hat { size: 1, wool: :cashmere }
   var days = Season(number).days
   days[0].visitors = [:mouse, :mouse, :mouse]
   var game = game_with(List.filled(3, mouse_hat), days)
@@ -338,9 +325,7 @@ test "the plan still pays what it promised when a hat is on the needles" (
 ) {
   var game = traded_until(evening, number, handful[..min(handful.size, 4)])
   game.play(:order(Hat { size: wearer.size, wool })) catch :too_dear | :too_late { return }
-  if is_a_day_later {
-    for move in [Move.open, :close] { game.play(move) }
-  }
+  if is_a_day_later { pass_days(edit game, 1) }
 
   // The plan ignores the till, so it can only be followed if the order has left enough for soap.
   if can_play_out(game) { expect_plan_to_pay(game) }
@@ -383,12 +368,8 @@ test "an offer or order is called affordable just when it can be had and the pla
   stock = handful[..min(handful.size, 4)].map(((folk, wool, _)) => Hat { size: folk.size, wool })
   var days = Season(number).days
   for edit hat in days[evening].offers { hat.style = :bobble }
-  var game = first_evening(stock, days)
-  for _ in 0..evening {
-    game.play(:open)
-    game.play(:close)
-  }
-
+  var game = evening_with(stock, days)
+  pass_days(edit game, evening)
   outlook = outlook_for(game)
   for offer, advice in outlook.offers {
     expect outlook.can_afford(advice, game.till) == can_pay_and_play_out(:buy(offer), game)

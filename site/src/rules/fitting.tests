@@ -1,4 +1,4 @@
-import ./samples { game_with }
+import ./samples { fox_hat, game_with }
 import ./season { Day }
 
 test "a misfit is tried on by the nearest in size of those who still have no hat" {
@@ -9,7 +9,7 @@ test "a misfit is tried on by the nearest in size of those who still have no hat
     (5, 0, "Is this an egg cozy? I take a size 7."),
   )
 
-  var game = game_with([Hat { size: 4, wool: :merino }], [Day { visitors: [:giant, :fox, :doll] }])
+  var game = game_with([fox_hat], [Day { visitors: [:giant, :fox, :doll] }])
   game.play(:rent(0, 1))
   hat = Hat { size, wool: :merino }
   expect try_on(hat, game.queue) == Fitting { customer, hat, complaint }

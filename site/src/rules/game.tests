@@ -1,8 +1,7 @@
-import ./samples { game_with, monday_evening, rent_out, yarn_in }
-
-const troll_hat = Hat { size: 6, wool: :merino }
-const fox_hat = Hat { size: 4, wool: :merino }
-const doll_hat = Hat { size: 2, wool: :lambswool }
+import ./samples {
+  doll_hat, evening_with, first_evening, fox_hat, game_with, gnome_hat, pass_days, rent_out,
+  troll_hat, yarn_in,
+}
 
 test "a customer takes only their own size, and only one hat" {
   var game = game_with([fox_hat, fox_hat], [Day { visitors: [:human, :fox, :gnome] }])
@@ -97,13 +96,8 @@ test "a hat in the wash can't be washed again or unraveled" {
 }
 
 test "the season ends when the fifteenth day closes" {
-  var game = game_with([], [])
-  for _ in 0..14 {
-    game.play(:close)
-    game.play(:open)
-  }
-
-  game.play(:close)
+  var game = evening_with([], [])
+  pass_days(edit game, 14)
   expect game.phase is :over and game.ledger().size == 15
   expect game.play(:open) fails Refusal.wrong_time
 }
@@ -113,14 +107,14 @@ test "unraveling gives a ball of the hat's wool for each size that it has left, 
   expect yarn_in(game) == [0, 0, 0]
   for move in [Move.close, :unravel(0), :wash(2)] { game.play(move) }
   expect yarn_in(game) == [0, 6, 0]
-  for move in [Move.open, :close, :unravel(1), :unravel(2)] { game.play(move) }
+  pass_days(edit game, 1)
+  for move in [Move.unravel(1), :unravel(2)] { game.play(move) }
   expect yarn_in(game) == [1, 10, 0] and game.till == 9
 }
 
 test "each pom-pom gives one ball, on the morning that it leaves the wash" {
   stock = [Wool.lambswool, :merino, :cashmere, :cashmere].map(wool => Hat { size: 1, wool })
-  var game = game_with(stock + [doll_hat], [])
-  game.play(:close)
+  var game = evening_with(stock + [doll_hat], [])
   for id in 0..5 { game.play(:wash(id)) }
   expect yarn_in(game) == [0, 0, 0]
   for balls in [[1, 0, 0], [1, 1, 0], [1, 1, 2], [1, 1, 2]] {
@@ -132,7 +126,7 @@ test "each pom-pom gives one ball, on the morning that it leaves the wash" {
 }
 
 test "an order is paid for at once, and takes only the yarn that it needs" {
-  var game = monday_evening()
+  var game = first_evening()
   game.play(:unravel(1))
   expect yarn_in(game) == [6, 0, 0] and game.basket.quote(fox_hat).price == 9
   game.play(:order(Hat { size: 4, wool: :lambswool, style: :wizard }))
@@ -141,7 +135,7 @@ test "an order is paid for at once, and takes only the yarn that it needs" {
 
 test "an ordered hat is out of reach for two nights, and then comes at the size ordered" {
   hat = Hat { size: 7, wool: :lambswool }
-  var game = monday_evening()
+  var game = first_evening()
   for move in [Move.order(hat), :open, :close] {
     game.play(move)
     expect game.deck.cards[8..] == [Card { hat, place: :needles(2) }] and game.till == 24
@@ -167,7 +161,6 @@ test "a hat that's ready is dealt that very morning, and a wizard hat doesn't co
 }
 
 test "one order is taken each evening, for a real hat, from someone who can pay" {
-  gnome_hat = Hat { size: 3, wool: :cashmere }
   var game = game_with([], [])
   expect game.play(:order(doll_hat)) fails Refusal.wrong_time
   game.play(:close)
@@ -179,13 +172,9 @@ test "one order is taken each evening, for a real hat, from someone who can pay"
 }
 
 test "the last order is taken two nights before the last day" {
-  var game = game_with([], [])
-  while game.day < 12 {
-    for move in [Move.close, :open] { game.play(move) }
-  }
-
-  game.play(:close)
+  var game = evening_with([], [])
+  pass_days(edit game, 12)
   if each(false, true) { game.play(:order(doll_hat)) }
-  for move in [Move.open, :close] { game.play(move) }
+  pass_days(edit game, 1)
   expect game.play(:order(doll_hat)) fails Refusal.too_late
 }

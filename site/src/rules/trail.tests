@@ -1,22 +1,21 @@
 import ./advice { outlook_for }
-import ./game { Move }
-import ./samples { game_with }
+import ./samples { evening_with, fox_hat, game_with, pass_days }
 import ./season { Day }
 
-const fox_hat = Hat { size: 4, wool: :cashmere }
+const cashmere_hat = Hat { size: 4, wool: :cashmere }
 
 test "the thread of a hat in the wash slopes from the night that it went in" {
-  var game = game_with([fox_hat], [])
-  for move in [Move.close, :wash(0), :open, :close] { game.play(move) }
+  var game = evening_with([cashmere_hat], [])
+  game.play(:wash(0))
+  pass_days(edit game, 1)
   expect trail_for(:card(0), game, outlook_for(game))?.bends(game.day)
     == [(0, 4), (0, 4), (3, 3), (15, 3)]
 }
 
 test "an offer's thread passes to the hat once it's bought, and goes when that's unraveled" {
-  var days = List.filled(3, Day { visitors: [], offers: [fox_hat] })
+  var days = List.filled(3, Day { visitors: [], offers: [cashmere_hat] })
   days.push(Day { visitors: [:gnome] })
-  var game = game_with([], days)
-  game.play(:close)
+  var game = evening_with([], days)
   offered = trail_for(:offer(0), game, outlook_for(game)) else panic("it has no thread")
   expect offered.washes == [0, 3]
   expect offered.caption == "The advice finds 1 visitor for the size 4 cashmere bobble hat."
@@ -37,25 +36,22 @@ test "only a mouse's hat is said to end as a pom-pom" {
 
 test "an order's thread starts on its ready day, both before it's ordered and on the needles" {
   gnome = Day { visitors: [:gnome] }
-  var game = game_with([], List.filled(6, gnome))
-  hat = Hat { size: 4, wool: :merino }
-  game.play(:close)
-  chosen = trail_for(:order(hat), game, outlook_for(game)) else panic("it has no thread")
+  var game = evening_with([], List.filled(6, gnome))
+  chosen = trail_for(:order(fox_hat), game, outlook_for(game)) else panic("it has no thread")
   expect chosen.bends(game.day) == [(2, 4), (3, 4), (5, 3), (5, 3), (7, 2), (15, 2)]
   expect chosen.caption
     == "The advice finds 1 visitor for the size 4 merino bobble hat. It's ready on Wed 3."
 
-  game.play(:order(hat))
-  expect trail_for(each(Spotlight.card(0), :order(fox_hat)), game, outlook_for(game)) == chosen
-  for move in [Move.open, :close] { game.play(move) }
+  game.play(:order(fox_hat))
+  expect trail_for(each(Spotlight.card(0), :order(cashmere_hat)), game, outlook_for(game)) == chosen
+  pass_days(edit game, 1)
   expect trail_for(:card(0), game, outlook_for(game))?.bends(game.day) == chosen.bends(0)
 }
 
 test "a hat that would come after the season has no thread" {
-  var game = game_with([], [])
-  game.play(:close)
+  var game = evening_with([], [])
   while game.phase is :evening {
-    expect (trail_for(:order(fox_hat), game, outlook_for(game)) is none) == (game.day == 13)
-    for move in [Move.open, :close] { game.play(move) }
+    expect (trail_for(:order(cashmere_hat), game, outlook_for(game)) is none) == (game.day == 13)
+    pass_days(edit game, 1)
   }
 }
