@@ -1,8 +1,6 @@
 #!/usr/bin/env python3
 """What was done two seconds before the browser was killed is still there when it's opened again."""
-import unittest
-
-from support.browser import BrowserTest, Tab, eventually
+from support.browser import BrowserTest, Tab, eventually, run_side_by_side
 
 FIRST_EVENING = "Monday evening, Day 1 of 15 · season 1"
 BOUGHT = "Bought the size 5 cashmere bobble hat"
@@ -15,8 +13,45 @@ RENT_AT_ONCE = """new MutationObserver((_, observer) => {
   if (card) { observer.disconnect(); card.click(); }
 }).observe(document, { subtree: true, childList: true })"""
 
+# One of each kind of step that changes the game.
+STEPS = {
+    "rent": lambda tab: tab.press("4"),
+    "rummage": lambda tab: tab.press("r"),
+    "close": lambda tab: tab.press("c"),
+    "buy": lambda tab: tab.click("Buy the size 3 lambswool top hat for 5"),
+    "unravel": lambda tab: tab.click("Unravel the size 6 lambswool bobble hat"),
+    "order": lambda tab: tab.click("Order the size 7 lambswool bobble hat for 2"),
+    "wash": lambda tab: tab.click("Wash the size 5 merino bobble hat"),
+    "take back": lambda tab: tab.click("Take back: Bought the size 3 lambswool top hat"),
+    "undo": lambda tab: tab.press("u"),
+    "open": lambda tab: tab.press("o"),
+    "new season": lambda tab: tab.start_season(77),
+}
 
-class KilledBrowser(BrowserTest):
+
+def game_in(tab):
+    return tab.texts(".top-bar p, .hand, .queue, .offers, .wash, .basket, #deck, .tonight")
+
+
+class KilledAfterEachStep(BrowserTest):
+    """Whatever the player last did, the page is the same after a crash as it was before."""
+
+    def test_every_kind_of_step_is_kept(self):
+        tab = self.browser.open_tab()
+        for name, step in STEPS.items():
+            before = game_in(tab)
+            step(tab)
+            eventually(lambda: self.assertNotEqual(game_in(tab), before, name))
+            after = game_in(tab)
+            self.browser.crash()
+
+            tab = self.browser.open_tab()
+            eventually(lambda: self.assertEqual(game_in(tab), after, f"lost: {name}"))
+
+
+class KnownGames(BrowserTest):
+    """These games come back with the figures that were worked out by hand."""
+
     def expect(self, tab, date, till, hats, tonight):
         def check():
             self.assertEqual(", ".join(tab.texts(".top-bar .date > *")), date)
@@ -80,4 +115,5 @@ class KilledBrowser(BrowserTest):
         self.expect(tab, FIRST_EVENING, 32, 8, [])
 
 
-unittest.main()
+# Most of their time goes in waiting for a crash, and in turn they would take over a minute.
+run_side_by_side(KilledAfterEachStep, KnownGames)

@@ -5,10 +5,12 @@ import os
 import signal
 import socket
 import subprocess
+import sys
 import tempfile
 import threading
 import time
 import unittest
+from concurrent.futures import ThreadPoolExecutor
 from http.server import SimpleHTTPRequestHandler, ThreadingHTTPServer
 
 
@@ -28,6 +30,17 @@ class BrowserTest(unittest.TestCase):
         self.browser = Browser(f"http://127.0.0.1:{server.server_port}/", profile.name)
         self.browser.start()
         self.addCleanup(self.browser.kill)
+
+
+def run_side_by_side(*classes):
+    """Runs each class of tests in a thread of its own, and exits as unittest.main does."""
+
+    def passes(tests):
+        suite = unittest.defaultTestLoader.loadTestsFromTestCase(tests)
+        return unittest.TextTestRunner().run(suite).wasSuccessful()
+
+    with ThreadPoolExecutor(len(classes)) as pool:
+        sys.exit(0 if all(list(pool.map(passes, classes))) else 1)
 
 
 class Site(SimpleHTTPRequestHandler):
