@@ -104,6 +104,14 @@ pub fn Outlook.can_afford(self, advice: Advice, till: Int) -> Bool {
   true
 }
 
+// Whether the till covers this new hat, but would then run out before the last of the soap.
+pub fn Outlook.is_short_of_soap(self, advice: Advice, till: Int) -> Bool {
+  claim result
+    == (advice.price <= till and not never_runs_dry(till - advice.price, @routes, advice.route))
+
+  advice.price <= till and not @can_afford(advice, till)
+}
+
 // What the shop's hats and this new one will have gained by the end of a night.
 fn Outlook.gain_with(self, advice: Advice, night: Int) -> Int {
   claim result == sound_plan.gain_until(night, @routes, advice.route)

@@ -371,14 +371,19 @@ test "an offer or order is called affordable just when it can be had and the pla
   var game = evening_with(stock, days)
   pass_days(edit game, evening)
   outlook = outlook_for(game)
-  for offer, advice in outlook.offers {
-    expect outlook.can_afford(advice, game.till) == can_pay_and_play_out(:buy(offer), game)
-  }
+  for offer, advice in outlook.offers { expect_true_warnings(outlook, advice, :buy(offer), game) }
 
   if game.ready_day() <= last_day {
     advice = outlook.advise_order(Hat { size: order.0.size, wool: order.1 }, game)
-    expect outlook.can_afford(advice, game.till) == can_pay_and_play_out(:order(advice.hat), game)
+    expect_true_warnings(outlook, advice, :order(advice.hat), game)
   }
+}
+
+// The soap warning is for just those hats that can be had, but aren't affordable.
+fn expect_true_warnings(outlook: Outlook, advice: Advice, move: Move, game: Game) {
+  is_affordable = can_pay_and_play_out(move, game)
+  expect outlook.can_afford(advice, game.till) == is_affordable
+  expect outlook.is_short_of_soap(advice, game.till) == (game.allows(move) and not is_affordable)
 }
 
 fn can_pay_and_play_out(move: Move, take game: Game) -> Bool {

@@ -1,10 +1,10 @@
-// What the advice says of a new hat: its route, its price and its profit.
-import ../rules/advice { Advice }
+// What the advice says of a new hat: its route, its price, its profit and any warning about soap.
+import ../rules/advice { Advice, Outlook }
 import ../rules/season { short_date }
 import ./tokens { SizeTag, signed }
 
-pub view AdviceSlip(advice: Advice, is_short_of_soap: Bool) {
-  if is_short_of_soap {
+pub view AdviceSlip(advice: Advice, outlook: Outlook, till: Int) {
+  if outlook.is_short_of_soap(advice, till) {
     <p class="notice shortfall">"You'd run short of coins for soap."</p>
   }
   <ol class="slip">

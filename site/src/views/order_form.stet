@@ -124,8 +124,5 @@ view Terms(shop: Game, outlook: Outlook, hat: Hat) {
   if refusal is some(:too_dear) {
     <p class="notice refusal" role="status">"You can't pay: the till has {shop.till}."</p>
   }
-  <AdviceSlip
-    advice={@advice}
-    is_short_of_soap={refusal is none and not outlook.can_afford(@advice, shop.till)}
-  />
+  <AdviceSlip advice={@advice} outlook={outlook} till={shop.till}/>
 }

@@ -31,10 +31,10 @@ pub view Stall(shop: Game, outlook: Outlook) {
       for offer, advice in outlook.offers key offer {
         <Offer
           shop={shop}
+          outlook={outlook}
           offer={offer}
           advice={advice}
           is_best={@best_buy == offer}
-          is_affordable={outlook.can_afford(advice, shop.till)}
         />
       }
     </ul>
@@ -56,10 +56,9 @@ view WashReminder(count: Int) {
   }
 }
 
-view Offer(shop: Game, offer: Int, advice: Advice, is_best: Bool, is_affordable: Bool) {
+view Offer(shop: Game, outlook: Outlook, offer: Int, advice: Advice, is_best: Bool) {
   hat = advice.hat
   is_sold = shop.bought.has(offer)
-  can_buy = shop.allows(:buy(offer))
 
   <li
     class="offer wool-{hat.wool.name}"
@@ -76,12 +75,12 @@ view Offer(shop: Game, offer: Int, advice: Advice, is_best: Bool, is_affordable:
     } else {
       <button
         aria-label="Buy the {hat.description()} for {hat.price()}"
-        disabled={not can_buy}
+        disabled={not shop.allows(:buy(offer))}
         on.click={if is_single(event) { session.play(:buy(offer)) }}
       >
         "Buy for " <Coins amount={hat.price()}/>
       </button>
-      <AdviceSlip advice={advice} is_short_of_soap={can_buy and not is_affordable}/>
+      <AdviceSlip advice={advice} outlook={outlook} till={shop.till}/>
     }
   </li>
 }
