@@ -56,6 +56,28 @@ button:not(.plain, .ghost, .primary, th *):enabled:hover { background: #e6d2a6; 
 button.primary { border-color: #b9851a; background: var(--gold); color: var(--ink); font-weight: 700; }
 button.primary:hover { background: #ffcd57; }
 
+/* The columns of the stall and the order form. Each sets its own --wide-columns. */
+.wares { display: grid; grid-template-columns: var(--wide-columns); }
+
+/*
+  Two rules give two columns, and neither covers the other. The first asks for a narrow window, as a
+  phone's, whatever its font size. The second asks for a panel that's narrow for its text, as large
+  text makes it even in a wide window. CSS can't put both questions in one rule.
+*/
+@media (max-width: 640px) {
+  .wares { grid-template-columns: repeat(2, minmax(0, 1fr)); }
+  .wares > .wide { grid-column: 1 / -1; }
+}
+
+@container (max-width: 33rem) {
+  .wares { grid-template-columns: repeat(2, minmax(0, 1fr)); }
+  .wares > .wide { grid-column: 1 / -1; }
+}
+
+@container (max-width: 16rem) {
+  .wares { grid-template-columns: minmax(0, 1fr); }
+}
+
 @media (min-width: 981px) {
   .board { grid-template-rows: auto auto auto 1fr; }
   .sidelines { position: sticky; top: 12px; grid-row: span 4; }

@@ -1,5 +1,5 @@
 .order { container-type: inline-size; }
-.workbench { display: grid; grid-template-columns: minmax(0, 2.1fr) repeat(2, minmax(0, 1fr)); align-items: start; gap: 14px; }
+.workbench { --wide-columns: minmax(0, 2.1fr) repeat(2, minmax(0, 1fr)); align-items: start; gap: 14px; }
 .choices, .terms { display: flex; flex-direction: column; gap: 8px; outline: none; }
 .pattern { display: flex; border-radius: 12px; }
 .ready { font: 700 0.95rem var(--font-heading); }
@@ -40,19 +40,7 @@ legend { margin: 0 0 2px; padding: 0; color: var(--faded-ink); font-size: 0.8rem
 }
 
 @media (max-width: 640px) {
-  .workbench { grid-template-columns: repeat(2, minmax(0, 1fr)); }
-  .choices { grid-column: span 2; }
   .choice { min-height: 42px; }
-}
-
-/* Large text gets fewer and wider columns. */
-@container (max-width: 33rem) {
-  .workbench { grid-template-columns: repeat(2, minmax(0, 1fr)); }
-  .choices { grid-column: 1 / -1; }
-}
-
-@container (max-width: 16rem) {
-  .workbench { grid-template-columns: minmax(0, 1fr); }
 }
 
 /* Forced colors give every choice the same border, so the chosen one is drawn in reverse. */

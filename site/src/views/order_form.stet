@@ -28,8 +28,8 @@ pub view OrderForm(shop: Game, outlook: Outlook) {
         "It's too late to order. A hat takes {knitting_nights} nights, so it would come after the last day."
       </p>
     } else {
-      <div class="workbench">
-        <div class="choices">
+      <div class="wares workbench">
+        <div class="choices wide">
           <BestOrder shop={shop} outlook={outlook}/>
           <Choices hat={@hat} basket={shop.basket} is_settled={@ordered is not none}/>
         </div>

@@ -16,7 +16,7 @@
 header { display: flex; flex-wrap: wrap; align-items: center; gap: 8px; }
 header > div { flex: 1 1 15rem; }
 
-.stall .offers { display: grid; grid-template-columns: repeat(4, minmax(0, 1fr)); gap: 14px 4px; margin: 8px -6px 0; }
+.stall .offers { --wide-columns: repeat(4, minmax(0, 1fr)); gap: 14px 4px; margin: 8px -6px 0; }
 .offer { position: relative; display: flex; flex-direction: column; gap: 8px; padding: 6px; border-radius: 16px; }
 .lit { background: color-mix(in srgb, var(--wool) 13%, transparent); }
 .goods { display: flex; border-radius: 12px; }
@@ -40,14 +40,4 @@ header > div { flex: 1 1 15rem; }
 
 @media (max-width: 640px) {
   header > div { flex-basis: 100%; }
-  .stall .offers { grid-template-columns: repeat(2, minmax(0, 1fr)); }
-}
-
-/* Large text gets fewer and wider columns. */
-@container (max-width: 33rem) {
-  .stall .offers { grid-template-columns: repeat(2, minmax(0, 1fr)); }
-}
-
-@container (max-width: 16rem) {
-  .stall .offers { grid-template-columns: minmax(0, 1fr); }
 }

@@ -27,7 +27,7 @@ pub view Stall(shop: Game, outlook: Outlook) {
         <Icon name={icons.sunrise}/>"Open the shop"
       </button>
     </header>
-    <ul class="offers">
+    <ul class="wares offers">
       for offer, advice in outlook.offers key offer {
         <Offer
           shop={shop}
