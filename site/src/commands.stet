@@ -4,14 +4,14 @@ import ./rules/deck { Slot }
 import ./rules/game { Move }
 import ./session
 
-pub type Action = offer(Slot) | play(Move) | undo
+pub type Action = pick_card(Slot) | play(Move) | undo
 
 pub const all: List<Command<Action>> = [
-  Command { id: :offer(0), label: "First card", keys: "1" },
-  Command { id: :offer(1), label: "Second card", keys: "2" },
-  Command { id: :offer(2), label: "Third card", keys: "3" },
-  Command { id: :offer(3), label: "Fourth card", keys: "4" },
-  Command { id: :offer(4), label: "Fifth card", keys: "5" },
+  Command { id: :pick_card(0), label: "First card", keys: "1" },
+  Command { id: :pick_card(1), label: "Second card", keys: "2" },
+  Command { id: :pick_card(2), label: "Third card", keys: "3" },
+  Command { id: :pick_card(3), label: "Fourth card", keys: "4" },
+  Command { id: :pick_card(4), label: "Fifth card", keys: "5" },
   Command { id: :play(:rummage), label: "Rummage", keys: "r" },
   Command { id: :play(:close), label: "Close the shop", keys: "c" },
   Command { id: :play(:open), label: "Open the shop", keys: "o" },
@@ -25,7 +25,7 @@ pub fn press(key: KeyEvent) {
   if key.repeat { return }
 
   match @listener.press(key, all) {
-    some(:offer(slot)) => session.offer(slot)
+    some(:pick_card(slot)) => session.pick_card(slot)
     some(:play(move)) => session.play(move)
     some(:undo) => session.undo()
     none => {}

@@ -101,7 +101,7 @@ fn change_scene() {
 }
 
 // Rents out a hat from the hand, or else shows why nobody will take it.
-pub fn offer(slot: Slot) {
+pub fn pick_card(slot: Slot) {
   hat = @current.deck.hat_in(slot) else return
   if @current.taker(hat) is some(customer) {
     play(:rent(slot, customer))

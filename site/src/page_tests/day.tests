@@ -13,7 +13,7 @@ test "the hand shows what each hat would earn, and refills" {
   expect not tab.is_visible("Card 3: size 1 cashmere bobble hat")
 }
 
-test "a card gives its size, fee and pace, and its offer includes its trick" {
+test "a card gives its size, fee and pace, and what it would earn includes its trick" {
   tab = open_tab("/")
   tab.press("4")
   expect tab.texts(css(".hand .wearer")) == ["human", "doll", "mouse", "gnome", "fox"]

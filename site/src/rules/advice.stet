@@ -221,12 +221,12 @@ fn route_cards(game: Game, edit unmet: List<Day>) -> List<List<Stop>> {
 
   cards = game.deck.cards
   var routes = List.filled(cards.size, List<Stop>())
-  order = choosing_order(game)
-  for turn, id in order {
-    invariant every later in turn..order.size { routes[order[later]].is_empty() }
+  choosers = choosers_in_turn(game)
+  for turn, id in choosers {
+    invariant every later in turn..choosers.size { routes[choosers[later]].is_empty() }
     invariant is_shared_out(old unmet, routes, unmet)
     invariant is_part_of(unmet, old unmet)
-    invariant every earlier in order[..turn] {
+    invariant every earlier in choosers[..turn] {
       cannot_do_better(cards[earlier], routes[earlier], game.day, unmet)
     }
 
@@ -237,7 +237,7 @@ fn route_cards(game: Game, edit unmet: List<Day>) -> List<List<Stop>> {
 
     // This hat has taken its best route. The earlier hats' stay the best, since fewer are left.
     proof sound_plan.is_best_once_chosen(cards[id], routes[id], game.day, before, unmet)
-    prove every earlier in order[..turn] {
+    prove every earlier in choosers[..turn] {
       cannot_do_better(cards[earlier], routes[earlier], game.day, unmet)
     } by {
       sound_plan.stays_best(cards[earlier], routes[earlier], game.day, before, unmet)
@@ -247,9 +247,10 @@ fn route_cards(game: Game, edit unmet: List<Day>) -> List<List<Stop>> {
   routes
 }
 
-// The dearest wools choose first, and then the smallest hats, which have the fewest chances.
-// Tonight's purchases and order come last, so that each keeps the route that it was sold with.
-fn choosing_order(game: Game) -> List<Size> {
+// The cards, as they take turns to choose their visitors. The dearest wools choose first, and then
+// the smallest hats, which have the fewest chances. Tonight's purchases and order come last, so
+// that each keeps the route that it was sold with.
+fn choosers_in_turn(game: Game) -> List<Size> {
   claim result.size == game.deck.cards.size and result.all_distinct(id => id)
   claim every id: Size { result.has(id) == (id < game.deck.cards.size) }
 

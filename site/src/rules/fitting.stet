@@ -1,4 +1,4 @@
-// What happens when a hat that fits nobody is offered anyway. The game itself doesn't change.
+// What happens when a hat that fits nobody is picked anyway. The game itself doesn't change.
 import ./game { Customer }
 import ./hats { Hat }
 

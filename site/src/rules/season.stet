@@ -59,7 +59,7 @@ fn random_day(day: DayNumber, party: Folk?, edit rng: Rng) -> Day {
   Day { visitors, party, offers: random_offers(edit rng) }
 }
 
-// The knitter won't make anything for less than a doll, or two hats of one size in a night.
+// The stall never has two hats of one size in a night, or a mouse's hat, which has to be ordered.
 fn random_offers(edit rng: Rng) -> List<Hat> {
   var offers = List<Hat>()
   for size in rng.sample([2, 3, 4, 5, 6, 7], offers_a_night).sorted().reversed() {

@@ -37,7 +37,7 @@ view HandCard(shop: Game, slot: Slot, id: Int) {
     data-tip={if taker is none { none } else { breakdown(fee) }}
     on.pointerenter={session.point_at(:hand(slot))}
     on.focus={session.point_at(:hand(slot))}
-    on.click={if is_single(event) { session.offer(slot) }}
+    on.click={if is_single(event) { session.pick_card(slot) }}
   >
     <span class="dealt" key={id}><HatCard hat={hat}/></span>
     if taker is not none and saved_for(plan, shop.day) is some(day) {

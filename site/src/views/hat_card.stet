@@ -1,4 +1,4 @@
-// A hat as a playing card, for the hand and the knitter's stall.
+// A hat as a playing card, for the hand, the knitter's stall and the order form.
 import ../art/hat_art { HatPicture }
 import ../rules/hats { Folk, Hat }
 import ./tokens { Coins, SizeTag }
