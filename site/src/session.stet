@@ -81,8 +81,8 @@ pub fn take_back(change: Change) {
   @saved.change(it => it.take_back(change))
 
   // Another hat may now have the place in the deck that was pointed at.
-  if change.move is :buy(_) | :order(_) and @pointed_at is some(:card(id)) and id >= change.id {
-    @pointed_at = if id == change.id { none } else { Spotlight.card(id - 1) }
+  if @pointed_at is some(:card(id)) {
+    @pointed_at = change.id_once_taken_back(id).map(moved => Spotlight.card(moved))
   }
 
   // The list goes with its last line, so the focus moves to the deck, just above it.

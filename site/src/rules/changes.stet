@@ -40,13 +40,18 @@ pub fn blocker_of(position: Size, tonight: [Change]) -> Change? {
   tonight[position + 1..].first_where(later => later.needs(tonight[position]))
 }
 
-// The move that makes this same change once an earlier one is taken back. If that one added a hat,
-// those after it in the deck move up by one.
+// Where the hat at this position in the deck will be, once this change is taken back. A hat that
+// the change added has gone, and those after it move up by one.
+pub fn Change.id_once_taken_back(self, id: Int) -> Int? {
+  if @move is not :buy(_) | :order(_) or id < @id { return id }
+  if id == @id { none } else { id - 1 }
+}
+
+// The move that makes this same change, to the same hat, once an earlier one is taken back.
 pub fn Change.move_without(self, earlier: Change) -> Move {
-  moves_up = earlier.move is :buy(_) | :order(_) and earlier.id < @id
-  match @move {
-    :wash(id) if moves_up => :wash(id - 1)
-    :unravel(id) if moves_up => :unravel(id - 1)
+  match (@move, earlier.id_once_taken_back(@id)) {
+    (:wash(_), some(id)) => :wash(id)
+    (:unravel(_), some(id)) => :unravel(id)
     else => @move
   }
 }

@@ -58,6 +58,13 @@ test "when a new hat is taken back, later washes and unravelings stay on their o
   expect diary.game().deck.cards == cards[..9] + cards[10..]
 }
 
+test "only taking back a new hat moves others up in the deck" {
+  tonight =
+    first_evening_after([:buy(3), :order(giant_hat), :buy(2), :unravel(8), :wash(10)]).tonight()
+  moved = tonight.map(change => [8, 9, 10].map(id => change.id_once_taken_back(id)))
+  expect moved == [[none, 8, 9], [8, none, 9], [8, 9, none], [8, 9, 10], [8, 9, 10]]
+}
+
 test "a purchase has to stay until the wash or the unraveling of its hat is taken back" {
   chore = each(Move.wash(8), :unravel(8))
   var diary = first_evening_after([:buy(1), :buy(2), chore])
