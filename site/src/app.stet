@@ -5,7 +5,8 @@ import widgets/tooltips
 import ./art/hat_art { Stitches }
 import ./commands
 import ./rules/game { Game }
-import ./session
+import ./state/save
+import ./state/session
 import ./views/clicks
 import ./views/forecast { Forecast }
 import ./views/hand { Hand }
@@ -20,9 +21,9 @@ import ./views/washing_line { WashingLine }
 import ./views/yarn_basket { YarnBasket }
 
 // The second click of a double click never makes a move or takes one back, whatever it lands on.
-claim before session.play(_) { is_fresh_press() }
-claim before session.undo() { is_fresh_press() }
-claim before session.take_back(_) { is_fresh_press() }
+claim before save.play(_) { is_fresh_press() }
+claim before save.undo() { is_fresh_press() }
+claim before save.take_back(_) { is_fresh_press() }
 
 spec fn is_fresh_press() -> Bool {
   clicks.is_single returned true or shortcuts.Listener.press called

@@ -2,7 +2,7 @@
 import widgets/shortcuts { Command }
 import ./rules/deck { Slot }
 import ./rules/game { Move }
-import ./session
+import ./state/session
 
 pub type Action = pick_card(Slot) | play(Move) | undo
 

@@ -4,7 +4,7 @@ import ../rules/fees { Fee }
 import ../rules/game { Game }
 import ../rules/route { saved_for }
 import ../rules/season { last_day, short_date }
-import ../session
+import ../state/session
 import ./clicks { is_single }
 import ./hat_card { HatCard }
 import ./tokens { Coins }

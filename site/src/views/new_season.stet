@@ -1,7 +1,7 @@
 // Choosing a season to play.
 import widgets/dialog
 import ../rules/season { SeasonNumber, most_seasons }
-import ../session
+import ../state/session
 
 pub view NewSeason(on.close) {
   var number: SeasonNumber? = Random.below(most_seasons) + 1

@@ -5,7 +5,7 @@ import ../rules/game { Game }
 import ../rules/hats { Hat, Style, Wool, largest_size }
 import ../rules/season { short_date }
 import ../rules/yarn { Basket, knitting_nights }
-import ../session
+import ../state/session
 import ./advice_slip { AdviceSlip }
 import ./clicks { is_single }
 import ./hat_card { HatCard }

@@ -5,7 +5,7 @@ import ../rules/game { Game, opening_float }
 import ../rules/hats { Folk, Hat, Style, Wool }
 import ../rules/score { rank, till_by_day }
 import ../rules/season { most_seasons }
-import ../session
+import ../state/session
 import ./clicks { is_single }
 import ./till_chart { TillChart }
 import ./tokens { Coins, signed }

@@ -4,7 +4,7 @@ import ../art/hat_art { scale_of }
 import ../art/room_art { Room }
 import ../rules/game { Customer, Game }
 import ../rules/hats { Hat }
-import ../session
+import ../state/session
 import ./tokens { Coins, SizeTag }
 
 // As a percentage of the room's width.

@@ -2,7 +2,7 @@
 import icons { Icon }
 import ../rules/advice { Advice, Outlook }
 import ../rules/game { Game }
-import ../session
+import ../state/session
 import ./advice_slip { AdviceSlip }
 import ./clicks { is_single }
 import ./hat_card { HatCard }

@@ -7,7 +7,7 @@ import ../rules/deck { Card, Place }
 import ../rules/game { Game, soap_price }
 import ../rules/route { Stop }
 import ../rules/season { DayNumber, short_date }
-import ../session
+import ../state/session
 import ./clicks { is_single }
 import ./tokens { Coins, SizeTag }
 import ./undo_button { UndoButton }

@@ -1,7 +1,7 @@
 // This evening's changes, each with a button to take it back.
 import ../rules/changes { Change, blocker_of }
 import ../rules/game { Move }
-import ../session
+import ../state/session
 import ./clicks { is_single }
 
 pub view Tonight(tonight: List<Change>) {

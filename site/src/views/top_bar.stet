@@ -4,7 +4,7 @@ import ../art/hat_art { HatPicture }
 import ../rules/game { Game }
 import ../rules/hats { Hat }
 import ../rules/season { season_days, weekday }
-import ../session
+import ../state/session
 import ./help { Help }
 import ./new_season { NewSeason }
 import ./tokens { Coins }

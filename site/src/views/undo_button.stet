@@ -1,5 +1,5 @@
 // A button that takes back the last of tonight's changes.
-import ../session
+import ../state/session
 import ./clicks { is_single }
 
 // A browser may count each half of a double tap as a first click. Stet then drops the second for

@@ -1,39 +1,29 @@
-// The game that's being played, which is saved in the browser after every move.
-import storage
-import ./rules/advice { Outlook, outlook_for }
-import ./rules/changes { Change }
-import ./rules/deck { Slot }
-import ./rules/diary { Diary }
-import ./rules/fitting { Fitting, try_on }
-import ./rules/game { Game, Move }
-import ./rules/hats { Hat, largest_size }
-import ./rules/rival
-import ./rules/season { Season, SeasonNumber }
-import ./rules/trail { Spotlight, Trail, trail_for }
+// The game that's being played.
+import ../rules/advice { Outlook, outlook_for }
+import ../rules/changes { Change }
+import ../rules/deck { Slot }
+import ../rules/fitting { Fitting, try_on }
+import ../rules/game { Game, Move }
+import ../rules/hats { Hat, largest_size }
+import ../rules/rival
+import ../rules/season { Season, SeasonNumber }
+import ../rules/trail { Spotlight, Trail, trail_for }
+import ./save
 
-const save_key = "shrinking-deck"
-
-// Older builds saved in :local, which a killed browser can lose a minute of. Such a game stands in
-// until the next move. It isn't copied sooner, since a crash's save may still be on its way back.
-live older_save = storage.slot(save_key, Diary {})
-var had_newer_save = Storage.get(:unsent, save_key) is not none
-live stand_in = if @had_newer_save { Diary {} } else { @older_save.value }
-live saved = storage.slot(save_key, @stand_in, area: :unsent)
-
-pub live current = @saved.value.game()
+pub live current = save.diary.game()
 
 pub live latest_evening: Game? = match @current.phase {
-  :trading => @saved.value.last_night()
+  :trading => save.diary.last_night()
   :evening => @current
   :over => none
 }
 
-pub live best_takings = @saved.value.best_takings
-pub live can_undo = @saved.value.can_undo()
-pub live tonight = @saved.value.tonight()
+pub live best_takings = save.diary.best_takings
+pub live can_undo = save.diary.can_undo()
+pub live tonight = save.diary.tonight()
 
 // This goes by the season's number, so that Aunt Purl doesn't play again after every move.
-live season_number = @saved.value.season
+live season_number = save.diary.season
 pub live aunts_game = rival.play_season(Season(@season_number))
 
 // The advice is worked out in the evening, and its plan for each card stands through the next day.
@@ -71,14 +61,14 @@ pub var misfit: Fitting? = none
 // or that another tab got there first, and the page already shows why.
 pub fn play(move: Move) {
   @misfit = none
-  @saved.change(it => it.play(move)) catch _ { return }
+  save.play(move) catch _ { return }
   if move is :open | :close { change_scene() }
 }
 
-pub fn undo() { @saved.change(it => it.undo()) }
+pub fn undo() { save.undo() }
 
 pub fn take_back(change: Change) {
-  @saved.change(it => it.take_back(change))
+  save.take_back(change)
 
   // Another hat may now have the place in the deck that was pointed at.
   if @pointed_at is some(:card(id)) {
@@ -90,7 +80,7 @@ pub fn take_back(change: Change) {
 }
 
 pub fn start_season(number: SeasonNumber) {
-  @saved.change(it => it.start_season(number))
+  save.start_season(number)
   change_scene()
 }
 
