@@ -1,12 +1,14 @@
-// The Shrinking Deck. The game is in rules/, its state is in session.stet, and the rest draws it.
+// The Shrinking Deck. The game is in rules/, its state is in state/, and the rest draws it.
 import widgets/floating
 import widgets/shortcuts
 import widgets/tooltips
 import ./art/hat_art { Stitches }
 import ./commands
 import ./rules/game { Game }
+import ./state/plan
 import ./state/save
 import ./state/session
+import ./state/thread
 import ./views/clicks
 import ./views/forecast { Forecast }
 import ./views/hand { Hand }
@@ -43,7 +45,7 @@ view Page() {
 view Board(shop: Game) {
   <main class="board">
     <div class="play-area">
-      if session.outlook is some(outlook) {
+      if plan.outlook is some(outlook) {
         <Stall shop={shop} outlook={outlook}/>
         <OrderForm shop={shop} outlook={outlook}/>
       } else {
@@ -52,11 +54,11 @@ view Board(shop: Game) {
       }
     </div>
     <aside class="sidelines">
-      <Forecast shop={shop} outlook={session.outlook} trail={session.shown_trail}/>
+      <Forecast shop={shop} outlook={plan.outlook} trail={thread.trail}/>
       <WashingLine evening={session.latest_evening} today={shop.day}/>
     </aside>
     <YarnBasket basket={shop.basket}/>
-    <Stock shop={shop} routes={session.routes}/>
+    <Stock shop={shop} routes={plan.routes}/>
     // This comes last, so that a new line doesn't move the buttons that make changes.
     if not session.tonight.is_empty() { <Tonight tonight={session.tonight}/> }
   </main>

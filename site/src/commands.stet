@@ -2,7 +2,7 @@
 import widgets/shortcuts { Command }
 import ./rules/deck { Slot }
 import ./rules/game { Move }
-import ./state/session
+import ./state/player
 
 pub type Action = pick_card(Slot) | play(Move) | undo
 
@@ -25,9 +25,9 @@ pub fn press(key: KeyEvent) {
   if key.repeat { return }
 
   match @listener.press(key, all) {
-    some(:pick_card(slot)) => session.pick_card(slot)
-    some(:play(move)) => session.play(move)
-    some(:undo) => session.undo()
+    some(:pick_card(slot)) => player.pick_card(slot)
+    some(:play(move)) => player.play(move)
+    some(:undo) => player.undo()
     none => {}
   }
 }

@@ -4,7 +4,9 @@ import ../rules/fees { Fee }
 import ../rules/game { Game }
 import ../rules/route { saved_for }
 import ../rules/season { last_day, short_date }
-import ../state/session
+import ../state/plan
+import ../state/player
+import ../state/thread
 import ./clicks { is_single }
 import ./hat_card { HatCard }
 import ./tokens { Coins }
@@ -26,7 +28,7 @@ view HandCard(shop: Game, slot: Slot, id: Int) {
   hat = shop.deck.hat_in(slot) else return
   taker = shop.taker(hat)
   fee = shop.fee(hat)
-  plan = session.routes.get(id) else []  // There's none on the first day.
+  stops = plan.routes.get(id) else []  // There's none on the first day.
   worth = if taker is none { "Fits nobody" } else { "Rent for {fee.total()}" }
 
   <button
@@ -35,12 +37,12 @@ view HandCard(shop: Game, slot: Slot, id: Int) {
     aria-label="Card {slot + 1}: {hat.description()}"
     aria-description="{worth}. {hat.style.trick}"
     data-tip={if taker is none { none } else { breakdown(fee) }}
-    on.pointerenter={session.point_at(:hand(slot))}
-    on.focus={session.point_at(:hand(slot))}
-    on.click={if is_single(event) { session.pick_card(slot) }}
+    on.pointerenter={thread.point_at(:hand(slot))}
+    on.focus={thread.point_at(:hand(slot))}
+    on.click={if is_single(event) { player.pick_card(slot) }}
   >
     <span class="dealt" key={id}><HatCard hat={hat}/></span>
-    if taker is not none and saved_for(plan, shop.day) is some(day) {
+    if taker is not none and saved_for(stops, shop.day) is some(day) {
       <span class="ribbon">"Save for {short_date(day)}?"</span>
     }
     <span class="offer">
@@ -59,13 +61,13 @@ view Controls(shop: Game) {
     <button
       data-tip="Swap the hats that fit nobody for others from the pile"
       disabled={not shop.allows(:rummage)}
-      on.click={if is_single(event) { session.play(:rummage) }}
+      on.click={if is_single(event) { player.play(:rummage) }}
     >
       "Rummage " <Coins amount={shop.rummage_cost()}/>
     </button>
     <button
       class.primary={not can_rent(shop)}
-      on.click={if is_single(event) { session.play(:close) }}
+      on.click={if is_single(event) { player.play(:close) }}
     >
       if shop.day == last_day { "End the season" } else { "Close and wash up" }
     </button>

@@ -1,6 +1,7 @@
 // Choosing a season to play.
 import widgets/dialog
 import ../rules/season { SeasonNumber, most_seasons }
+import ../state/player
 import ../state/session
 
 pub view NewSeason(on.close) {
@@ -9,7 +10,7 @@ pub view NewSeason(on.close) {
   live is_playing = session.current.phase is not :over
 
   fn start() {
-    session.start_season(@number else return)
+    player.start_season(@number else return)
     on.close()
   }
 

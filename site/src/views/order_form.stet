@@ -5,22 +5,31 @@ import ../rules/game { Game }
 import ../rules/hats { Hat, Style, Wool, largest_size }
 import ../rules/season { short_date }
 import ../rules/yarn { Basket, knitting_nights }
-import ../state/session
+import ../state/player
+import ../state/thread
 import ./advice_slip { AdviceSlip }
 import ./clicks { is_single }
 import ./hat_card { HatCard }
 import ./tokens { Coins, signed }
 
+// This is outside the form, which goes each morning, so that the choice lasts until a reload.
+var chosen_hat = Hat { size: largest_size, wool: :lambswool }
+
+fn choose(hat: Hat) {
+  @chosen_hat = hat
+  thread.point_at(:order(hat))
+}
+
 pub view OrderForm(shop: Game, outlook: Outlook) {
   live ordered = shop.tonights_order().map(id => shop.deck.cards[id].hat)
-  live hat = @ordered else session.chosen_hat
+  live hat = @ordered else @chosen_hat
 
   <section
     class="panel order"
     tabindex="-1"
     aria-labelledby="order-title"
-    on.pointerenter={session.point_at(:order(session.chosen_hat))}
-    on.focusin={session.point_at(:order(session.chosen_hat))}
+    on.pointerenter={thread.point_at(:order(@chosen_hat))}
+    on.focusin={thread.point_at(:order(@chosen_hat))}
   >
     <h2 id="order-title">"Knitted to order"</h2>
     if shop.order_refusal(@hat) is some(:too_late) {
@@ -54,7 +63,7 @@ view BestOrder(shop: Game, outlook: Outlook) {
 
   if @best is some(best) {
     advice = outlook.advise_order(best, shop)
-    <button class="best-order" on.click={session.choose(best)}>
+    <button class="best-order" on.click={choose(best)}>
       <strong>"Best order "</strong>
       <span>"{best.description()} for {advice.price}, profit {signed(advice.profit())}"</span>
     </button>
@@ -99,7 +108,7 @@ view Choice(group: Literal, label: Str, hat: Hat, chosen: Hat, children: view())
       name={group}
       aria-label={label}
       checked={hat == chosen}
-      on.change={session.choose(hat)}
+      on.change={choose(hat)}
     />
     children()
   </label>
@@ -117,7 +126,7 @@ view Terms(shop: Game, outlook: Outlook, hat: Hat) {
   <button
     aria-label="Order the {hat.description()} for {quote.price}"
     disabled={refusal is not none}
-    on.click={if is_single(event) { session.play(:order(hat)) }}
+    on.click={if is_single(event) { player.play(:order(hat)) }}
   >
     "Order for " <Coins amount={quote.price}/>
   </button>

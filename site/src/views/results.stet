@@ -5,6 +5,7 @@ import ../rules/game { Game, opening_float }
 import ../rules/hats { Folk, Hat, Style, Wool }
 import ../rules/score { rank, till_by_day }
 import ../rules/season { most_seasons }
+import ../state/player
 import ../state/session
 import ./clicks { is_single }
 import ./till_chart { TillChart }
@@ -24,12 +25,12 @@ pub view Results(shop: Game) {
         "Aunt Purl made {aunt.till} from the same season. {margin(shop.till - aunt.till)}"
       </p>
       <div class="choices">
-        <button on.click={if is_single(event) { session.start_season(number) }}>
+        <button on.click={if is_single(event) { player.start_season(number) }}>
           "Replay this season"
         </button>
         <button
           class="primary"
-          on.click={if is_single(event) { session.start_season(number % most_seasons + 1) }}
+          on.click={if is_single(event) { player.start_season(number % most_seasons + 1) }}
         >
           "Next season"
         </button>

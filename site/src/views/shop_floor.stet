@@ -4,7 +4,7 @@ import ../art/hat_art { scale_of }
 import ../art/room_art { Room }
 import ../rules/game { Customer, Game }
 import ../rules/hats { Hat }
-import ../state/session
+import ../state/misfit
 import ./tokens { Coins, SizeTag }
 
 // As a percentage of the room's width.
@@ -15,12 +15,12 @@ pub view ShopFloor(shop: Game) {
     <Room is_party={shop.today().party is not none} class="room"/>
     <ul class="queue" key={shop.day}>
       for position, customer in shop.queue key position {
-        trying = if session.misfit?.customer == position { session.misfit?.hat } else { none }
+        trying = if misfit.attempt?.customer == position { misfit.attempt?.hat } else { none }
         <Visitor customer={customer} trying={trying}/>
       }
     </ul>
     <div class="announcement" role="status">
-      if session.misfit is some(fitting) {
+      if misfit.attempt is some(fitting) {
         <p class="complaint">"“{fitting.complaint}”"</p>
       } else if shop.today().party is some(host) {
         <p class="party">"It's the {host.party}: {host.plural} pay double!"</p>

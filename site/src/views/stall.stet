@@ -2,7 +2,8 @@
 import icons { Icon }
 import ../rules/advice { Advice, Outlook }
 import ../rules/game { Game }
-import ../state/session
+import ../state/player
+import ../state/thread
 import ./advice_slip { AdviceSlip }
 import ./clicks { is_single }
 import ./hat_card { HatCard }
@@ -23,7 +24,7 @@ pub view Stall(shop: Game, outlook: Outlook) {
         </p>
       </div>
       <UndoButton><Icon name={icons.undo_2}/>"Undo"</UndoButton>
-      <button class="primary" on.click={if is_single(event) { session.play(:open) }}>
+      <button class="primary" on.click={if is_single(event) { player.play(:open) }}>
         <Icon name={icons.sunrise}/>"Open the shop"
       </button>
     </header>
@@ -64,9 +65,9 @@ view Offer(shop: Game, outlook: Outlook, offer: Int, advice: Advice, is_best: Bo
     class="offer wool-{hat.wool.name}"
     tabindex="-1"
     class.sold={is_sold}
-    class.lit={session.spotlight == :offer(offer)}
-    on.pointerenter={session.point_at(:offer(offer))}
-    on.focusin={session.point_at(:offer(offer))}
+    class.lit={thread.spotlight == :offer(offer)}
+    on.pointerenter={thread.point_at(:offer(offer))}
+    on.focusin={thread.point_at(:offer(offer))}
   >
     if is_best { <span class="rosette">"Best buy"</span> }
     <div class="goods" tabindex="0"><HatCard hat={hat}/></div>
@@ -76,7 +77,7 @@ view Offer(shop: Game, outlook: Outlook, offer: Int, advice: Advice, is_best: Bo
       <button
         aria-label="Buy the {hat.description()} for {hat.price()}"
         disabled={not shop.allows(:buy(offer))}
-        on.click={if is_single(event) { session.play(:buy(offer)) }}
+        on.click={if is_single(event) { player.play(:buy(offer)) }}
       >
         "Buy for " <Coins amount={hat.price()}/>
       </button>

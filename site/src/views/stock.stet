@@ -7,7 +7,8 @@ import ../rules/deck { Card, Place }
 import ../rules/game { Game, soap_price }
 import ../rules/route { Stop }
 import ../rules/season { DayNumber, short_date }
-import ../state/session
+import ../state/player
+import ../state/thread
 import ./clicks { is_single }
 import ./tokens { Coins, SizeTag }
 import ./undo_button { UndoButton }
@@ -70,8 +71,8 @@ pub view Stock(shop: Game, routes: List<List<Stop>>) {
         <div
           class="stock-cell wool-{card.hat.wool.name}"
           class.size-cell={field == "size"}
-          on.pointerenter={session.point_at(:card(row.id))}
-          on.focusin={session.point_at(:card(row.id))}
+          on.pointerenter={thread.point_at(:card(row.id))}
+          on.focusin={thread.point_at(:card(row.id))}
         >
           match field {
             "name" => {
@@ -112,7 +113,7 @@ view Chores(shop: Game, id: Int, card: Card) {
     class="small"
     aria-label="Wash the {card.hat.description()}"
     disabled={not shop.allows(:wash(id))}
-    on.click={if is_single(event) { session.play(:wash(id)) }}
+    on.click={if is_single(event) { player.play(:wash(id)) }}
   >
     "Wash " <Coins amount={soap_price}/>
   </button>
@@ -120,7 +121,7 @@ view Chores(shop: Game, id: Int, card: Card) {
     class="small ghost"
     aria-label="Unravel the {card.hat.description()}"
     aria-description="Gives {card.hat.size.with_noun("ball", "balls")} of {card.hat.wool.name}"
-    on.click={if is_single(event) { session.play(:unravel(id)) }}
+    on.click={if is_single(event) { player.play(:unravel(id)) }}
   >
     "Unravel +{card.hat.size}" <BallPicture wool={card.hat.wool}/>
   </button>

@@ -1,7 +1,7 @@
 // This evening's changes, each with a button to take it back.
 import ../rules/changes { Change, blocker_of }
 import ../rules/game { Move }
-import ../state/session
+import ../state/player
 import ./clicks { is_single }
 
 pub view Tonight(tonight: List<Change>) {
@@ -29,7 +29,7 @@ view Line(change: Change, blocker: Change?) {
       aria-label="Take back: {deed}"
       aria-description={reason}
       disabled={blocker is not none}
-      on.click={if is_single(event) { session.take_back(change) }}
+      on.click={if is_single(event) { player.take_back(change) }}
     >
       "Take back"
     </button>

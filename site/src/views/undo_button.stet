@@ -1,4 +1,5 @@
 // A button that takes back the last of tonight's changes.
+import ../state/player
 import ../state/session
 import ./clicks { is_single }
 
@@ -16,7 +17,7 @@ pub view UndoButton(children: view(), ...button) {
     }
 
     @undone_at = click.time_stamp
-    session.undo()
+    player.undo()
   }
 
   <button disabled={not session.can_undo} on.click={undo(event)} ...>children()</button>
