@@ -1,6 +1,5 @@
 // The Shrinking Deck. The game is in rules/, its state is in state/, and the rest draws it.
 import widgets/floating
-import widgets/shortcuts
 import widgets/tooltips
 import ./art/hat_art { Stitches }
 import ./commands
@@ -9,9 +8,9 @@ import ./state/plan
 import ./state/save
 import ./state/session
 import ./state/thread
-import ./views/clicks
 import ./views/forecast { Forecast }
 import ./views/hand { Hand }
+import ./views/move_button { is_fresh_press }
 import ./views/order_form { OrderForm }
 import ./views/results { Results }
 import ./views/shop_floor { ShopFloor }
@@ -23,13 +22,10 @@ import ./views/washing_line { WashingLine }
 import ./views/yarn_basket { YarnBasket }
 
 // The second click of a double click never makes a move or takes one back, whatever it lands on.
+// views/move_button.stet tells how. A claim about the whole page has to stand in this file.
 claim before save.play(_) { is_fresh_press() }
 claim before save.undo() { is_fresh_press() }
 claim before save.take_back(_) { is_fresh_press() }
-
-spec fn is_fresh_press() -> Bool {
-  clicks.is_single returned true or shortcuts.Listener.press called
-}
 
 view Page() {
   shop = session.current

@@ -1,10 +1,6 @@
 // The keyboard's shortcuts. One that doesn't suit the time of day is refused by the game.
 import widgets/shortcuts { Command }
-import ./rules/deck { Slot }
-import ./rules/game { Move }
-import ./state/player
-
-pub type Action = pick_card(Slot) | play(Move) | undo
+import ./state/player { Action }
 
 pub const all: List<Command<Action>> = [
   Command { id: :pick_card(0), label: "First card", keys: "1" },
@@ -24,10 +20,5 @@ pub fn press(key: KeyEvent) {
   // A key that's held down would rent out each new card unseen.
   if key.repeat { return }
 
-  match @listener.press(key, all) {
-    some(:pick_card(slot)) => player.pick_card(slot)
-    some(:play(move)) => player.play(move)
-    some(:undo) => player.undo()
-    none => {}
-  }
+  if @listener.press(key, all) is some(chosen) { player.perform(chosen) }
 }

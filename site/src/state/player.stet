@@ -10,16 +10,33 @@ import ./save
 import ./session
 import ./thread
 
+pub type Action =
+  | play(Move)
+  | pick_card(Slot)
+  | undo
+  | take_back(Change)
+  | start_season(SeasonNumber)
+
+pub fn perform(chosen: Action) {
+  match chosen {
+    :play(move) => play(move)
+    :pick_card(slot) => pick_card(slot)
+    :undo => save.undo()
+    :take_back(change) => take_back(change)
+    :start_season(number) => start_season(number)
+  }
+}
+
 // The controls only make moves that are allowed. So a refusal means that the move was made twice,
 // or that another tab got there first, and the page already shows why.
-pub fn play(move: Move) {
+fn play(move: Move) {
   misfit.hand_back()
   save.play(move) catch _ { return }
   if move is :open | :close { change_scene() }
 }
 
 // Rents out a hat from the hand, or else shows why nobody will take it.
-pub fn pick_card(slot: Slot) {
+fn pick_card(slot: Slot) {
   hat = session.current.deck.hat_in(slot) else return
   if session.current.taker(hat) is some(customer) {
     play(:rent(slot, customer))
@@ -28,9 +45,7 @@ pub fn pick_card(slot: Slot) {
   }
 }
 
-pub fn undo() { save.undo() }
-
-pub fn take_back(change: Change) {
+fn take_back(change: Change) {
   save.take_back(change)
   thread.keep_to_its_hat(change)
   if session.tonight.is_empty() { focus.move_to_deck() }

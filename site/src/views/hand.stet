@@ -5,10 +5,9 @@ import ../rules/game { Game }
 import ../rules/route { saved_for }
 import ../rules/season { last_day, short_date }
 import ../state/plan
-import ../state/player
 import ../state/thread
-import ./clicks { is_single }
 import ./hat_card { HatCard }
+import ./move_button { MoveButton }
 import ./tokens { Coins }
 
 pub view Hand(shop: Game) {
@@ -31,7 +30,7 @@ view HandCard(shop: Game, slot: Slot, id: Int) {
   stops = plan.routes.get(id) else []  // There's none on the first day.
   worth = if taker is none { "Fits nobody" } else { "Rent for {fee.total()}" }
 
-  <button
+  <MoveButton
     class="plain hand-card"
     class.fits={taker is not none}
     aria-label="Card {slot + 1}: {hat.description()}"
@@ -39,7 +38,7 @@ view HandCard(shop: Game, slot: Slot, id: Int) {
     data-tip={if taker is none { none } else { breakdown(fee) }}
     on.pointerenter={thread.point_at(:hand(slot))}
     on.focus={thread.point_at(:hand(slot))}
-    on.click={if is_single(event) { player.pick_card(slot) }}
+    does={:pick_card(slot)}
   >
     <span class="dealt" key={id}><HatCard hat={hat}/></span>
     if taker is not none and saved_for(stops, shop.day) is some(day) {
@@ -52,25 +51,22 @@ view HandCard(shop: Game, slot: Slot, id: Int) {
         "Rent for " <Coins amount={fee.total()}/>
       }
     </span>
-  </button>
+  </MoveButton>
 }
 
 view Controls(shop: Game) {
   <div class="controls">
     <p class="hint">{hint(shop)}</p>
-    <button
+    <MoveButton
       data-tip="Swap the hats that fit nobody for others from the pile"
       disabled={not shop.allows(:rummage)}
-      on.click={if is_single(event) { player.play(:rummage) }}
+      does={:play(:rummage)}
     >
       "Rummage " <Coins amount={shop.rummage_cost()}/>
-    </button>
-    <button
-      class.primary={not can_rent(shop)}
-      on.click={if is_single(event) { player.play(:close) }}
-    >
+    </MoveButton>
+    <MoveButton class.primary={not can_rent(shop)} does={:play(:close)}>
       if shop.day == last_day { "End the season" } else { "Close and wash up" }
-    </button>
+    </MoveButton>
   </div>
 }
 

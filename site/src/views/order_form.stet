@@ -5,11 +5,10 @@ import ../rules/game { Game }
 import ../rules/hats { Hat, Style, Wool, largest_size }
 import ../rules/season { short_date }
 import ../rules/yarn { Basket, knitting_nights }
-import ../state/player
 import ../state/thread
 import ./advice_slip { AdviceSlip }
-import ./clicks { is_single }
 import ./hat_card { HatCard }
+import ./move_button { MoveButton }
 import ./tokens { Coins, signed }
 
 // This is outside the form, which goes each morning, so that the choice lasts until a reload.
@@ -123,13 +122,13 @@ view Terms(shop: Game, outlook: Outlook, hat: Hat) {
   <p class="note balls">
     "{quote.used.with_noun("ball", "balls")} from the basket, {quote.bought} bought at {hat.wool.ball_price} each"
   </p>
-  <button
+  <MoveButton
     aria-label="Order the {hat.description()} for {quote.price}"
     disabled={refusal is not none}
-    on.click={if is_single(event) { player.play(:order(hat)) }}
+    does={:play(:order(hat))}
   >
     "Order for " <Coins amount={quote.price}/>
-  </button>
+  </MoveButton>
   if refusal is some(:too_dear) {
     <p class="notice refusal" role="status">"You can't pay: the till has {shop.till}."</p>
   }

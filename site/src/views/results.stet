@@ -5,9 +5,8 @@ import ../rules/game { Game, opening_float }
 import ../rules/hats { Folk, Hat, Style, Wool }
 import ../rules/score { rank, till_by_day }
 import ../rules/season { most_seasons }
-import ../state/player
 import ../state/session
-import ./clicks { is_single }
+import ./move_button { MoveButton }
 import ./till_chart { TillChart }
 import ./tokens { Coins, signed }
 
@@ -25,15 +24,10 @@ pub view Results(shop: Game) {
         "Aunt Purl made {aunt.till} from the same season. {margin(shop.till - aunt.till)}"
       </p>
       <div class="choices">
-        <button on.click={if is_single(event) { player.start_season(number) }}>
-          "Replay this season"
-        </button>
-        <button
-          class="primary"
-          on.click={if is_single(event) { player.start_season(number % most_seasons + 1) }}
-        >
+        <MoveButton does={:start_season(number)}>"Replay this season"</MoveButton>
+        <MoveButton class="primary" does={:start_season(number % most_seasons + 1)}>
           "Next season"
-        </button>
+        </MoveButton>
       </div>
     </section>
     <section class="books">

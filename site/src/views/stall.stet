@@ -2,11 +2,10 @@
 import icons { Icon }
 import ../rules/advice { Advice, Outlook }
 import ../rules/game { Game }
-import ../state/player
 import ../state/thread
 import ./advice_slip { AdviceSlip }
-import ./clicks { is_single }
 import ./hat_card { HatCard }
+import ./move_button { MoveButton }
 import ./tokens { Coins }
 import ./undo_button { UndoButton }
 
@@ -24,9 +23,9 @@ pub view Stall(shop: Game, outlook: Outlook) {
         </p>
       </div>
       <UndoButton><Icon name={icons.undo_2}/>"Undo"</UndoButton>
-      <button class="primary" on.click={if is_single(event) { player.play(:open) }}>
+      <MoveButton class="primary" does={:play(:open)}>
         <Icon name={icons.sunrise}/>"Open the shop"
-      </button>
+      </MoveButton>
     </header>
     <ul class="wares offers">
       for offer, advice in outlook.offers key offer {
@@ -74,13 +73,13 @@ view Offer(shop: Game, outlook: Outlook, offer: Int, advice: Advice, is_best: Bo
     if is_sold {
       <p class="stamp">"Bought"</p>
     } else {
-      <button
+      <MoveButton
         aria-label="Buy the {hat.description()} for {hat.price()}"
         disabled={not shop.allows(:buy(offer))}
-        on.click={if is_single(event) { player.play(:buy(offer)) }}
+        does={:play(:buy(offer))}
       >
         "Buy for " <Coins amount={hat.price()}/>
-      </button>
+      </MoveButton>
       <AdviceSlip advice={advice} outlook={outlook} till={shop.till}/>
     }
   </li>

@@ -7,9 +7,8 @@ import ../rules/deck { Card, Place }
 import ../rules/game { Game, soap_price }
 import ../rules/route { Stop }
 import ../rules/season { DayNumber, short_date }
-import ../state/player
 import ../state/thread
-import ./clicks { is_single }
+import ./move_button { MoveButton }
 import ./tokens { Coins, SizeTag }
 import ./undo_button { UndoButton }
 
@@ -109,20 +108,20 @@ view Plan(stops: List<Stop>?, today: DayNumber) {
 }
 
 view Chores(shop: Game, id: Int, card: Card) {
-  <button
+  <MoveButton
     class="small"
     aria-label="Wash the {card.hat.description()}"
     disabled={not shop.allows(:wash(id))}
-    on.click={if is_single(event) { player.play(:wash(id)) }}
+    does={:play(:wash(id))}
   >
     "Wash " <Coins amount={soap_price}/>
-  </button>
-  <button
+  </MoveButton>
+  <MoveButton
     class="small ghost"
     aria-label="Unravel the {card.hat.description()}"
     aria-description="Gives {card.hat.size.with_noun("ball", "balls")} of {card.hat.wool.name}"
-    on.click={if is_single(event) { player.play(:unravel(id)) }}
+    does={:play(:unravel(id))}
   >
     "Unravel +{card.hat.size}" <BallPicture wool={card.hat.wool}/>
-  </button>
+  </MoveButton>
 }

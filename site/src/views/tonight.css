@@ -1,3 +1,3 @@
 li { display: flex; align-items: center; justify-content: space-between; gap: 12px; padding-block: 5px; font-size: 0.9rem; }
 li + li { border-top: 1px solid #e8dabd; }
-button { flex: none; }
+.take-back { flex: none; }

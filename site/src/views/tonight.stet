@@ -1,8 +1,7 @@
 // This evening's changes, each with a button to take it back.
 import ../rules/changes { Change, blocker_of }
 import ../rules/game { Move }
-import ../state/player
-import ./clicks { is_single }
+import ./move_button { MoveButton }
 
 pub view Tonight(tonight: List<Change>) {
   <section class="panel tonight" tabindex="-1" aria-labelledby="tonight-title">
@@ -25,14 +24,15 @@ view Line(change: Change, blocker: Change?) {
       <p class="deed">{deed}</p>
       if reason is some(text) { <p class="note">{text}</p> }
     </div>
-    <button
+    <MoveButton
+      class="take-back"
       aria-label="Take back: {deed}"
       aria-description={reason}
       disabled={blocker is not none}
-      on.click={if is_single(event) { player.take_back(change) }}
+      does={:take_back(change)}
     >
       "Take back"
-    </button>
+    </MoveButton>
   </li>
 }
 
