@@ -1,4 +1,6 @@
-// A season in play. It changes only through `Game.play`.
+// A season in play. It changes only through `Game.play`, which comes after the types and the
+// questions that a game answers, and is followed by the moves. sound_moves.stet defines the words
+// that the claims use.
 import json { Json }
 import random { Rng }
 import ./deck { Card, Deck, Slot, hand_size, obeys_the_wash }
@@ -6,6 +8,8 @@ import ./fees { Fee, fee_for }
 import ./hats { Folk, Hat, Wool }
 import ./season { Day, DayNumber, Season, last_day }
 import ./yarn { Basket, knitting_nights }
+
+part sound_moves
 
 pub const opening_float = 10
 pub const rummage_price = 2
@@ -73,8 +77,6 @@ pub type Game {
   }
   claim every method { obeys_the_wash(old @deck.cards, @deck.cards) }
 
-spec fn profit(entry: Entry) -> Int { entry.earned - entry.spent }
-
 pub fn Game.new(season: Season) -> Game {
   claim identical(result.season, season)
   claim result.day == 0 and result.phase is :trading and result.till == opening_float
@@ -125,6 +127,8 @@ pub fn Game.rummage_cost(self) -> Int {
 // The day on which a hat would be ready, if it were ordered tonight.
 pub fn Game.ready_day(self) -> Size { @day + knitting_nights }
 
+// The card that was ordered tonight, if any. Nothing records that, but an earlier night's order is
+// ready sooner, so only tonight's can be on the needles until `ready_day`.
 pub fn Game.tonights_order(self) -> Size? {
   claim (result is not none) == @has_ordered()
 
@@ -289,89 +293,6 @@ pub fn Game.play(edit self, move: Move) {
   }
 }
 
-// The moves that the rules allow. `play` accepts all of these, and no others.
-pub spec fn Game.is_legal(self, move: Move) -> Bool {
-  match move {
-    :rent(slot, customer) => @is_a_fit(slot, customer)
-    :rummage => @phase is :trading and @can_rummage()
-    :close => @phase is :trading
-    :buy(offer) =>
-      @phase is :evening and @is_for_sale(offer) and @till >= @today().offers[offer].price()
-    :order(hat) => @phase is :evening and @can_order(hat)
-    :wash(id) => @phase is :evening and @deck.is_in_pile(id) and @till >= soap_price
-    :unravel(id) => @phase is :evening and @deck.is_in_pile(id)
-    :open => @phase is :evening
-  }
-}
-
-// What a legal move adds to the till.
-spec fn Game.proceeds_of(self, move: Move) -> Int {
-  match move {
-    :rent(slot, _) => {
-      hat = @deck.hat_in(slot) else return 0
-      fee_for(hat, @season.days[@day].party, @deck).total()
-    }
-    :rummage => -@price_of_rummage()
-    :buy(offer) => -@today().offers[offer].price()
-    :order(hat) => -@basket.quote(hat).price
-    :wash(_) => -soap_price
-    :close | :unravel(_) | :open => 0
-  }
-}
-
-// The balls of this wool that a legal move adds to the basket.
-spec fn Game.yarn_from(self, move: Move, wool: Wool) -> Int {
-  match move {
-    :unravel(id) if @deck.cards[id].hat.wool == wool => @deck.cards[id].hat.size
-    :open => @deck.cards.count(card => {
-      card.place == :wash(@day + 1) and card.hat.size == 1 and card.hat.wool == wool
-    })
-    :order(hat) if hat.wool == wool => -min(@basket.balls(wool), hat.size)
-    else => 0
-  }
-}
-
-spec fn Game.is_for_sale(self, offer: Int) -> Bool {
-  0 <= offer < @today().offers.size and not @bought.has(offer)
-}
-
-spec fn Game.can_order(self, hat: Hat) -> Bool {
-  hat.size >= 1
-    and not @has_ordered()
-    and @till >= @basket.quote(hat).price
-    and @day + knitting_nights <= last_day
-}
-
-// Only tonight's order has all of its nights still to go.
-spec fn Game.has_ordered(self) -> Bool { @deck.has_a_card_at(:needles(@day + knitting_nights)) }
-
-spec fn Game.can_rummage(self) -> Bool {
-  @has_a_misfit() and @deck.has_a_card_at(:pile) and @till >= @price_of_rummage()
-}
-
-spec fn Game.price_of_rummage(self) -> Int {
-  opaque
-
-  is_free = any card in @deck.cards { card.place is :worn and card.hat.style is :deerstalker }
-  if is_free { 0 } else { rummage_price }
-}
-
-spec fn Game.has_a_misfit(self) -> Bool {
-  any card in @deck.cards { card.place is :hand(_) and not @is_wanted(card.hat) }
-}
-
-spec fn Game.is_wanted(self, hat: Hat) -> Bool {
-  any customer in @queue { customer.wants(hat) }
-}
-
-spec fn Customer.wants(self, hat: Hat) -> Bool { @rental is none and @folk.size == hat.size }
-
-spec fn Game.is_a_fit(self, slot: Slot, position: Int) -> Bool {
-  hat = @deck.hat_in(slot) else return false
-  customer = @queue.get(position) else return false
-  @phase is :trading and customer.rental is none and customer.folk.size == hat.size
-}
-
 fn Game.rent(edit self, slot: Slot, position: Int) {
   hat = @deck.hat_in(slot) else fail Refusal.not_there
   customer = @queue.get(position) else fail Refusal.not_there
@@ -411,14 +332,6 @@ fn Game.rummage(edit self) {
       @deck.set_aside(slot)
       @deck.deal(edit @rng)
     }
-  }
-}
-
-spec fn Game.has_only_swapped_misfits(self, before: [Card]) -> Bool {
-  @deck.cards.size == before.size and every id, was in before {
-    now = @deck.cards[id]
-    is_kept = not was.is_clean() or (was.place is :hand(_) and @is_wanted(was.hat))
-    now.hat == was.hat and (if is_kept { now.place == was.place } else { now.is_clean() })
   }
 }
 
