@@ -156,129 +156,30 @@ pub fn Game.allows(self, move: Move) -> Bool {
 }
 
 pub fn Game.play(edit self, move: Move) {
-  spec is_new_day = succeeds and move is :open
+  // A move is accepted just when the rules allow it, and one that's refused changes nothing.
   claim succeeds == (old self).is_legal(move)
   claim if fails { identical(self, old self) }
-  claim @day == old @day + (if is_new_day { 1 } else { 0 })
-
-  // Only closing and opening change the time of day, and only the last closing ends the season.
-  claim if succeeds {
-    match move {
-      :close => @phase == (if @day == last_day { Phase.over } else { Phase.evening })
-      :open => @phase is :trading
-      else => @phase == old @phase
-    }
-  }
 
   // No move changes who will come or what will be for sale, so a forecast stays true.
   claim identical(@season, old @season)
 
-  // A waiting customer takes any hat of their size, and no other. It's then worn.
-  claim if move is :rent(slot, customer) { succeeds == (old self).is_a_fit(slot, customer) }
-  claim every id, card in old @deck.cards {
-    if succeeds and move is :rent(slot, _) and card.place == :hand(slot) {
-      @deck.cards[id].place is :worn
-    }
-  }
+  // The time, the customers and the stall.
+  claim if succeeds { keeps_time(old self, move, self) }
+  claim if succeeds { serves_only_by_renting(old self, move, self) }
+  claim if succeeds { sells_each_offer_once(old self, move, self) }
 
-  // A customer has a hat only by renting it, so nobody pays twice.
-  claim every position, customer in @queue {
-    if is_new_day {
-      customer.rental is none
-    } else if succeeds and move is :rent(slot, served) and served == position {
-      customer.rental is some(rental)
-        and rental.hat == (old self).deck.hat_in(slot)
-        and rental.fee == @till - old @till
-    } else {
-      customer == (old @queue)[position]
-    }
-  }
+  // Where a hat may go.
+  claim if succeeds { adds_only_the_hat_asked_for(old self, move, self) }
+  claim if succeeds { knits_on_time(old self, self) }
+  claim if succeeds { leaves_clean_hats_unless_picked(old self, move, self) }
+  claim if succeeds { leaves_the_hand_in_its_slots(old self, move, self) }
+  claim if succeeds { washes_on_time(old self, move, self) }
+  claim if succeeds { returns_the_washing_clean(old self, self) }
 
-  // A worn hat goes in the wash at closing time, and comes out on the morning that it's due.
-  claim every id, card in old @deck.cards {
-    now = @deck.cards[id].place
-    match card.place {
-      :worn if succeeds and move is :close => now == :wash(@day + card.hat.wool.nights)
-      :worn => now is :worn
-      :wash(back_on) if is_new_day and back_on <= @day => now is not :wash(_)
-      :wash(_) => now == card.place
-      else => true
-    }
-  }
-
-  // An ordered hat stays on the needles until the morning that it's ready, and is then clean.
-  claim every id, card in old @deck.cards {
-    now = @deck.cards[id]
-    if card.place is :needles(ready_on) {
-      now.hat == card.hat
-        and (if @day < ready_on { now.place == card.place } else { now.is_clean() })
-    }
-  }
-
-  // A clean hat stays clean, and stays in the deck, unless the player picks that very hat.
-  claim every id, card in old @deck.cards {
-    now = @deck.cards[id]
-    if succeeds and card.is_clean() {
-      match move {
-        :rent(slot, _) if card.place == :hand(slot) => now.place is :worn
-        :wash(picked) if picked == id => now.place == :wash(@day + card.hat.wool.nights)
-        :unravel(picked) if picked == id => now.place is :gone
-        else => now.is_clean()
-      }
-    }
-  }
-
-  // Until closing time, a hat stays in its slot unless it's rented, or fits nobody in a rummage.
-  claim every id, card in old @deck.cards {
-    if card.place is :hand(slot) and @deck.cards[id].place != card.place {
-      match move {
-        :rent(picked, _) => picked == slot
-        :rummage => not @is_wanted(card.hat)
-        else => move is :close
-      }
-    }
-  }
-
-  // A hat comes out of the wash clean, and only a pom-pom is thrown away.
-  claim every id, card in old @deck.cards {
-    now = @deck.cards[id]
-    if card.place is :wash(_) and now.place is not :wash(_) { now.is_clean() == (now.hat.size > 0) }
-  }
-
-  // Only a purchase or an order adds to the deck, and it adds just the hat that was asked for.
-  claim if succeeds and move is :buy(offer) {
-    @deck.cards == old @deck.cards + [Card { hat: (old self).today().offers[offer], place: :pile }]
-  } else if succeeds and move is :order(hat) {
-    @deck.cards == old @deck.cards + [Card { hat, place: :needles(@day + knitting_nights) }]
-  } else {
-    @deck.cards.size == old @deck.cards.size
-  }
-
-  // Each offer can be bought once, on its own night.
-  claim if succeeds {
-    match move {
-      :buy(offer) => @bought == old @bought + [offer]
-      :open => @bought.is_empty()
-      else => @bought == old @bought
-    }
-  }
-
-  // The till changes by just the fee or the price, which goes in the right column of today's entry.
+  // Coins and yarn.
   claim if succeeds { @till == old @till + (old self).proceeds_of(move) }
-  claim if is_new_day {
-    @past_entries == old @past_entries + [old @entry] and @entry == Entry {}
-  } else {
-    @past_entries == old @past_entries
-      and @entry.earned == old @entry.earned + max(@till - old @till, 0)
-      and @entry.spent == old @entry.spent + max(old @till - @till, 0)
-  }
-
-  // Each count of yarn changes by just what the move gave or took.
-  claim every wool: Wool {
-    if succeeds {
-      @basket.balls(wool) == (old self).basket.balls(wool) + (old self).yarn_from(move, wool)
-    }
-  }
+  claim if succeeds { keeps_the_ledger(old self, move, self) }
+  claim if succeeds { counts_the_yarn(old self, move, self) }
 
   match (@phase, move) {
     (:trading, :rent(slot, customer)) => @rent(slot, customer)
