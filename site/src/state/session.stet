@@ -13,8 +13,10 @@ pub live latest_evening: Game? = match @current.phase {
 }
 
 pub live best_takings = save.diary.best_takings
-pub live can_undo = save.diary.can_undo()
 pub live tonight = save.diary.tonight()
+
+// Asking the diary would play the whole season again.
+pub live can_undo = not @tonight.is_empty()
 
 // This goes by the season's number, so that Aunt Purl doesn't play again after every move.
 live season_number = save.diary.season
