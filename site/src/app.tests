@@ -5,6 +5,23 @@ import ./rules/season { Season }
 
 with test_tabs
 
+test "README.md's first day and evening go as it says" {
+  tab = open_tab("/")
+  expect till(tab) == "10"
+    and tab.texts(css(".hand .size-tag")) == [5, 2, 1, 7, 4].map(it => "size {it}")
+  for (key, coins) in [("4", 13), ("2", 18), ("3", 26), ("4", 32), ("c", 32)] {
+    tab.press(key)
+    expect till(tab) == "{coins}"
+  }
+
+  expect tab.texts(css(".pegged"))[0] == "size 7 → size 6 tomorrow"
+  expect tab.texts(css(".offer:has(.rosette) .slip li"))
+    == ["Fri 5 size 5 human +16", "Price −11", "Profit +5"]
+  tab.click("Buy the size 5 cashmere bobble hat for 11")
+  tab.press("o")
+  expect tab.is_visible("Tuesday") and till(tab) == "21"
+}
+
 test "closing reports the day, and opening starts the next" {
   tab = open_tab("/")
   tab.click("Card 4: size 7 lambswool bobble hat")
